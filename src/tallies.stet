@@ -1,0 +1,128 @@
+// The intake sites' tallies, and how they're read from CSV.
+import csv
+import unicode
+import ./ages { Band }
+
+// More people than are alive. Keeping the total within this keeps all later arithmetic in range.
+pub const max_people = 10_000_000_000
+
+pub type People = Int where 0 <= it <= max_people
+pub type Sex = female | male
+pub data Row { ages: Band, people: People }
+
+// One site's rows for one sex. An age that's in no row has nobody.
+pub type Tally { pub readonly rows: List<Row> = [] }
+  // No age is counted twice.
+  claim every later in 0..@rows.size {
+    every earlier in 0..later { not @rows[earlier].ages.overlaps(@rows[later].ages) }
+  }
+
+pub fn Tally.new() -> Tally { Tally {} }
+
+pub fn Tally.add(edit self, row: Row) {
+  claim fails == (old @rows).any(other => other.ages.overlaps(row.ages))
+  claim @rows == if succeeds { old @rows + [row] } else { old @rows }
+
+  if @rows.first_where(other => other.ages.overlaps(row.ages)) is some(other) {
+    fail Problem.overlap(row.ages, other.ages)
+  }
+
+  @rows.push(row)
+}
+
+pub data Site { name: Text, female: Tally = Tally.new(), male: Tally = Tally.new() }
+
+pub fn Site.rows(self, sex: Sex) -> [Row] {
+  match sex {
+    :female => @female.rows
+    :male => @male.rows
+  }
+}
+
+pub type Problem =
+  | bad_csv(csv.ErrorKind)
+  | missing_column(Text)
+  | no_site
+  | bad_sex
+  | bad_age
+  | bad_count
+  | too_many_people
+  | overlap(Band, Band)
+
+pub fn Problem.message(self) -> Text {
+  match self {
+    :bad_csv(kind) => "{kind.message()}"
+    :missing_column(name) => "there's no column called {name}"
+    :no_site => "the site needs a name, on one line"
+    :bad_sex => "the sex has to be female, male, f or m"
+    :bad_age => "the age has to look like 7, 5-9 or 60+, and be at most {ages.max_age}"
+    :bad_count => "the count has to be a whole number from 0 to {max_people.with_commas()}"
+    :too_many_people => "the counts add up to more than {max_people.with_commas()}"
+    :overlap(band, earlier) =>
+      "age {band.label()} overlaps age {earlier.label()}, which this site already has for this sex"
+  }
+}
+
+pub data BadLine { line: Int, problem: Problem }
+
+// Everything that has been read so far, from any number of files.
+pub type Intake { sites_by_key: Map<Text, Site> = Map(), people: People = 0 }
+
+pub fn Intake.new() -> Intake { Intake {} }
+
+// The sites in order of name, so that the order of the files makes no difference.
+pub fn Intake.sites(self) -> List<Site> {
+  @sites_by_key.keys().sorted().map(key => @sites_by_key[key])
+}
+
+// Adds a file that has the columns site, sex, age and count.
+pub fn Intake.add_csv(edit self, text: Str) {
+  {
+    var reader = csv.named_reader(text, csv.guess_separator(text))
+    reader.rename_columns(name => name.trim().lower_ascii())
+    for name in ["site", "sex", "age", "count"] {
+      if not reader.names.has(name) { fail BadLine { line: 1, problem: :missing_column(name) } }
+    }
+
+    while reader.next() {
+      // Spreadsheets write an empty row as a line of separators.
+      if reader.row.all(text_in_cell => text_in_cell.is_blank()) { continue }
+      @add_row(reader) catch problem { fail BadLine { line: reader.line, problem } }
+    }
+  } catch csv.ParseError(e) {
+    fail BadLine { line: e.line, problem: :bad_csv(e.kind) }
+  }
+}
+
+fn Intake.add_row(edit self, reader: csv.Reader) {
+  name = cell(reader, "site")
+  key = unicode.name_key(name)
+  if key.is_empty() or name.chars.any(c => c.is_unsafe_to_print()) { fail Problem.no_site }
+
+  sex = read_sex(cell(reader, "sex")) else fail Problem.bad_sex
+  band = Band.read(cell(reader, "age")) else fail Problem.bad_age
+  people = read_people(cell(reader, "count")) else fail Problem.bad_count
+  total = People.of(@people + people) else fail Problem.too_many_people
+
+  edit site = @sites_by_key.get_or_insert(key, Site { name })
+  match sex {
+    :female => site.female.add(Row { ages: band, people })
+    :male => site.male.add(Row { ages: band, people })
+  }
+
+  @people = total
+}
+
+fn cell(reader: csv.Reader, column: Str) -> Str {
+  unicode.trim(reader.get(column) else panic("the header was checked"))
+}
+
+fn read_sex(text: Str) -> Sex? {
+  match text.lower_ascii() {
+    "female" | "f" => :female
+    "male" | "m" => :male
+    else => none
+  }
+}
+
+fn read_people(text: Str) -> People? { People.of(try text.parse_digits(10)) }

@@ -1,0 +1,60 @@
+import ./helpers { band, row }
+
+const header = "site,sex,age,count\n"
+
+fn sites_in(files: [Text]) -> List<Site> {
+  var intake = Intake.new()
+  for file in files { intake.add_csv(file) }
+  intake.sites()
+}
+
+fn problem_in(rows: Str) -> BadLine? {
+  _ = sites_in([header + rows]) catch bad_line { return bad_line }
+  none
+}
+
+test "rows are gathered by site and sex, across files" {
+  sites = sites_in([header + "South,f,0-4,3\nNorth,M,7,2\n", header + " SOUTH ,Female,5+,0\n"])
+  expect sites.map(site => site.name) == ["North", "South"]
+  expect sites[0].rows(:female).is_empty() and sites[0].rows(:male) == [row("7", 2)]
+  expect sites[1].rows(:female) == [row("0-4", 3), row("5+", 0)]
+}
+
+test "a spreadsheet's export is read" {
+  sites = sites_in(["\u{feff}Count; Age ;Note;SEX;Site\r\n12;5–11;x;m;\"Gate; B\"\r\n;;;;\r\n"])
+  expect sites.size == 1 and sites[0].name == "Gate; B"
+  expect sites[0].rows(:male) == [row("5-11", 12)]
+}
+
+test "a bad row is refused with its line" {
+  expect problem_in("A,f,1,1\n ,f,2,1") == BadLine { line: 3, problem: :no_site }
+  expect problem_in("\"A\nB\",f,2,1") == BadLine { line: 2, problem: :no_site }
+  expect problem_in("A,x,2,1") == BadLine { line: 2, problem: :bad_sex }
+  expect problem_in("A,f,999,1") == BadLine { line: 2, problem: :bad_age }
+  expect problem_in("A,f,2") == BadLine { line: 2, problem: :bad_csv(:wrong_cell_count) }
+}
+
+test "a count is a whole number of people" {
+  count = each("", "-1", "2.5", "1 000", "10000000001", "99999999999999999999999")
+  expect problem_in("A,f,2,{count}") == BadLine { line: 2, problem: :bad_count }
+}
+
+test "the counts can't add up to more people than are alive" {
+  expect problem_in("A,f,2,10000000000\nB,m,2,0") is none
+  expect problem_in("A,f,2,10000000000\nB,m,2,1") == BadLine { line: 3, problem: :too_many_people }
+}
+
+test "every column is needed" {
+  expect sites_in(["site,age,count\n"]) fails BadLine { line: 1, problem: :missing_column("sex") }
+  expect sites_in([""]) fails BadLine { line: 1, problem: :missing_column("site") }
+}
+
+test "a site can't count an age twice for one sex" {
+  expect problem_in("A,f,0-5,1\nA,m,5-10,1\nB,f,5-10,1\na,f,5-10,1")
+    == BadLine { line: 5, problem: :overlap(band("5-10"), band("0-5")) }
+}
+
+test "a file that's given twice isn't counted twice" {
+  file = header + "A,f,7,1\n"
+  expect sites_in([file, file]) fails BadLine { line: 2, problem: :overlap(_, _) }
+}
