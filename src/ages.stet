@@ -37,6 +37,8 @@ pub fn Band.is_open(self) -> Bool { @last == max_age }
 
 pub fn Band.is_single_year(self) -> Bool { @first == @last }
 
+pub fn Band.width(self) -> Size { @last - @first + 1 }
+
 pub fn Band.has(self, age: Int) -> Bool { @first <= age <= @last }
 
 pub fn Band.overlaps(self, other: Band) -> Bool { @first <= other.last and other.first <= @last }

@@ -1,7 +1,13 @@
 // Short ways to write bands and rows in tests.
-import ./ages { Band }
+import ./ages { Band, Bands }
 import ./tallies { People, Row }
 
 pub fn band(text: Str) -> Band { Band.read(text) else panic("the test's band is valid") }
 
 pub fn row(text: Str, people: People) -> Row { Row { ages: band(text), people } }
+
+pub fn bands(starts: Str) -> Bands { ages.read_bands(starts) else panic("the starts rise from 0") }
+
+pub fn single_years() -> Bands {
+  List.filled_by(ages.max_age + 1, age => Band { first: age, last: age })
+}

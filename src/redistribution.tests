@@ -1,0 +1,51 @@
+import ./helpers { bands, row }
+
+test "rows that fit the common bands are only added up" {
+  rows = [row("3", 2), row("0-2", 7), row("5-9", 4), row("12+", 1)]
+  expect redistribute(rows, bands("0,5,10")) == [9, 4, 1]
+}
+
+test "a row with no neighbors is spread evenly" {
+  expect redistribute([row("5-11", 70)], bands("0,5,10,15")) == [0, 50, 20, 0]
+  expect redistribute([row("0-14", 10)], bands("0,5,10,15")) == [3, 4, 3, 0]
+}
+
+test "a row slopes between its neighbors" {
+  // The averages are 30, 20 and 10 a year, so the line passes 22.5 and 17.5 in the two halves.
+  rows = [row("0-9", 300), row("10-19", 200), row("20-29", 100)]
+  expect redistribute(rows, bands("0,10,15,20")) == [300, 113, 87, 100]
+}
+
+test "an open row fades out by 90, and so does a closed one that gets that far" {
+  ages = each("60+", "60-89", "60-120")
+  expect redistribute([row(ages, 900)], bands("0,60,70,80,90")) == [0, 500, 300, 100, 0]
+}
+
+test "an open row that starts late fades out over ten years" {
+  expect redistribute([row("85+", 100)], bands("0,85,90,95")) == [0, 75, 25, 0]
+  expect redistribute([row("129+", 5)], bands("0,129,130")) == [0, 3, 2]
+}
+
+test "a young population is recovered from five broad bands" {
+  // There are 900 newborns, and 10 fewer people for each year of age.
+  rows = [
+    row("0-4", 4400),
+    row("5-11", 5740),
+    row("12-17", 4530),
+    row("18-59", 21630),
+    row("60+", 4650),
+  ]
+  counts = redistribute(rows, bands("0,10,20,30,40,50,60,70,80"))
+  for decade, count in counts {
+    truth = 8550 - 1000 * decade
+    expect (count - truth).abs() * 10 <= truth
+  }
+}
+
+test "any rows keep their total, and stay within their ages" (rows: List<Row>) {
+  counts = redistribute(rows, helpers.single_years())
+  expect counts.sum() == rows.sum(row => row.people)
+  for age, count in counts {
+    expect 0 <= count <= rows.filter(row => row.ages.has(age)).sum(row => row.people)
+  }
+}
