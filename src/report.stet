@@ -1,0 +1,13 @@
+// The pyramid as a plain table, for reading the figures in a terminal.
+import unicode
+import ./pyramid { Pyramid }
+
+pub fn render(pyramid: Pyramid) -> Text {
+  var rows: List<List<Text>> = [["Age", "Female", "Male"]]
+  for cohort in pyramid.published.cohorts {
+    rows.push([cohort.ages.label(), cohort.female.with_commas(), cohort.male.with_commas()])
+  }
+
+  rows.push(["All", pyramid.total(:female).with_commas(), pyramid.total(:male).with_commas()])
+  unicode.format_table(rows, [:left, :right, :right])
+}
