@@ -41,6 +41,8 @@ pub fn Band.width(self) -> Size { @last - @first + 1 }
 
 pub fn Band.has(self, age: Int) -> Bool { @first <= age <= @last }
 
+pub fn Band.contains(self, other: Band) -> Bool { @first <= other.first and other.last <= @last }
+
 pub fn Band.overlaps(self, other: Band) -> Bool { @first <= other.last and other.first <= @last }
 
 // The number of years from the band's start to the age by which hardly anyone is left in it.

@@ -11,3 +11,8 @@ pub fn bands(starts: Str) -> Bands { ages.read_bands(starts) else panic("the sta
 pub fn single_years() -> Bands {
   List.filled_by(ages.max_age + 1, age => Band { first: age, last: age })
 }
+
+// Rows for each age from 0 to 89.
+pub fn single_year_rows(people_aged: fn(Int) -> Int) -> List<Row> {
+  List.filled_by(90, age => Row { ages: Band { first: age, last: age }, people: people_aged(age) })
+}

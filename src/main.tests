@@ -35,9 +35,20 @@ test "sites are added up in common bands" with scenarios {
       18+        9     8
       All    1,222    19
 
+      Whipple's index  Female        Male
+      North            not measured  not measured
+      South            not measured  not measured
+
       """
     expect run_command("north south --bands 0,5,18") == CommandResult { stdout: expected }
     expect run_command("south north --bands 0,5,18") == CommandResult { stdout: expected }
+  })
+}
+
+test "heaping is reported for each site and sex" with scenarios {
+  with_tool(() => {
+    ran = run_command("", input: "site,sex,age,count\nA,f,30,40\nA,f,31,10\nA,m,30,6\nA,m,31,24")
+    expect ran.stdout.contains("400 very rough") and ran.stdout.contains("100 highly accurate")
   })
 }
 

@@ -1,10 +1,14 @@
 // Turns the sites' tallies into everything that may be published about them.
 import ./ages { Band, Bands }
+import ./heaping { Heaping }
 import ./privacy { Cohort, Published, Threshold }
 import ./redistribution
 import ./tallies { Sex, Site }
 
-pub data Pyramid { published: Published }
+pub data Pyramid { published: Published, sites: List<SiteQuality> }
+
+// How well a site's ages were recorded. A sex is none if its heaping couldn't be measured.
+pub data SiteQuality { name: Text, female: Heaping?, male: Heaping? }
 
 // Returns none if the chart has to be withheld.
 pub fn build(sites: [Site], bands: Bands, threshold: Threshold) -> Pyramid? {
@@ -23,7 +27,16 @@ pub fn build(sites: [Site], bands: Bands, threshold: Threshold) -> Pyramid? {
     cohorts.push(Cohort { ages: band, years: bar_years(band), female: female[at], male: male[at] })
   }
 
-  Pyramid { published: try privacy.publish(cohorts, threshold) }
+  published = try privacy.publish(cohorts, threshold)
+  Pyramid { published, sites: sites.map(site => quality_of(site)) }
+}
+
+fn quality_of(site: Site) -> SiteQuality {
+  SiteQuality {
+    name: site.name,
+    female: heaping.measure(site.rows(:female)),
+    male: heaping.measure(site.rows(:male)),
+  }
 }
 
 spec fn recorded(sites: [Site], sex: Sex) -> Int {

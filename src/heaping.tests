@@ -1,0 +1,41 @@
+import ./helpers { row, single_year_rows }
+
+fn index_of(rows: [Row]) -> Int? { measure(rows).map(heaping => heaping.index()) }
+
+fn is_heaped(round: Size, people: Size) -> Bool { Heaping { round, people }.is_detected() }
+
+test "the index runs from 100 for no heaping to 500 for only round ages" {
+  expect index_of(single_year_rows(age => 10)) == 100
+  expect index_of(single_year_rows(age => 200 - 2 * age)) == 100
+  expect index_of(single_year_rows(age => if age % 5 == 0 { 20 } else { 10 })) == 167
+  expect index_of([row("25", 20), row("60", 20)]) == 500
+}
+
+test "only ages 23 to 62 are measured" {
+  rows = [row("20", 99), row("22", 99), row("23", 10), row("40", 10), row("62", 20), row("63", 99)]
+  expect index_of(rows) == 125
+}
+
+test "broad rows are never taken for heaping" {
+  expect index_of([row("25-29", 500), row("30+", 500)]) is none
+
+  // The window around 50 is left out, since its last two years are in a broad row.
+  expect index_of([row("44", 32), row("45", 8), row("50", 99), row("51+", 99)]) == 100
+}
+
+test "fewer than 30 people aren't measured" {
+  expect index_of([row("30", 29)]) is none
+  expect index_of([row("30", 30)]) == 500
+}
+
+test "heaping is detected from an index of 110" {
+  expect not is_heaped(21_800, 100_000)
+  expect is_heaped(22_000, 100_000)
+  expect not is_heaped(0, 100_000)
+  expect is_heaped(tallies.max_people, tallies.max_people)
+}
+
+test "heaping that chance could explain isn't detected" {
+  expect not is_heaped(27, 100)
+  expect is_heaped(28, 100)
+}
