@@ -1,4 +1,4 @@
-// Measures how far a tally's ages pile up on those ending in 0 or 5.
+// Measures how far a tally's ages pile up on those ending in 0 or 5, and finds the guessed ones.
 import ./ages { Band }
 import ./tallies { Row }
 
@@ -53,5 +53,37 @@ pub fn Heaping.is_detected(self) -> Bool {
 
 pub fn describe(measured: Heaping?) -> Text {
   heaping = measured else return "not measured"
-  "{heaping.index()} {quality(heaping.index())}"
+  action = if heaping.is_detected() { ", smoothed" } else { "" }
+  "{heaping.index()} {quality(heaping.index())}{action}"
+}
+
+// A tally, split into people whose age is believed and people whose age was a guess. Each guessed
+// row covers the five years around its round age.
+pub data Split { believed: List<Row>, guessed: List<Row> }
+
+pub fn split_guesses(rows: [Row]) -> Split {
+  claim result.believed.sum(row => row.people) + result.guessed.sum(row => row.people)
+    == rows.sum(row => row.people)
+
+  is_heaped = measure(rows) is some(heaping) and heaping.is_detected()
+  var believed = List<Row>(), guessed = List<Row>()
+  for row in rows {
+    guesses = if is_heaped { guesses_in(row, rows) } else { 0 }
+    believed.push(Row { ages: row.ages, people: row.people - guesses })
+    if guesses > 0 {
+      guessed.push(Row { ages: window(row.ages.first), people: guesses })
+    }
+  }
+
+  Split { believed, guessed }
+}
+
+// How many more people a round age has than the average of the four ages around it.
+fn guesses_in(row: Row, rows: [Row]) -> Int {
+  age = row.ages.first
+  is_round = row.ages.is_single_year() and age % 5 == 0 and 0 < age < ages.max_age
+  if not is_round or not is_in_single_years(rows, window(age)) { return 0 }
+
+  neighbors = people_within(rows, window(age)) - row.people
+  max(row.people - neighbors.ceil_div(4), 0)
 }

@@ -39,3 +39,27 @@ test "heaping that chance could explain isn't detected" {
   expect not is_heaped(27, 100)
   expect is_heaped(28, 100)
 }
+
+test "a round age's excess over its neighbors counts as guessed" {
+  split = split_guesses([row("28", 9), row("29", 11), row("30", 50), row("31", 12), row("32", 8)])
+  expect split.believed.map(row => row.people) == [9, 11, 10, 12, 8]
+  expect split.guessed == [row("28-32", 40)]
+}
+
+test "nothing counts as guessed unless heaping is detected" {
+  rows = single_year_rows(age => if age == 10 { 90 } else { 10 })
+  expect split_guesses(rows) == Split { believed: rows, guessed: [] }
+}
+
+test "infants, dips, and round ages in or next to a broad row are believed" {
+  rows = [
+    row("0", 50),
+    row("10", 1),
+    row("11", 40),
+    row("15-19", 50),
+    row("20", 50),
+    row("30", 500),
+    row("130", 9),
+  ]
+  expect split_guesses(rows).guessed == [row("28-32", 500)]
+}

@@ -48,7 +48,8 @@ test "sites are added up in common bands" with scenarios {
 test "heaping is reported for each site and sex" with scenarios {
   with_tool(() => {
     ran = run_command("", input: "site,sex,age,count\nA,f,30,40\nA,f,31,10\nA,m,30,6\nA,m,31,24")
-    expect ran.stdout.contains("400 very rough") and ran.stdout.contains("100 highly accurate")
+    expect ran.stdout.contains("400 very rough, smoothed")
+      and ran.stdout.contains("100 highly accurate\n")
   })
 }
 

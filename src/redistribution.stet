@@ -2,17 +2,23 @@
 import ./ages { Band, Bands }
 import ./apportion { apportion }
 import ./curve
+import ./heaping
 import ./tallies { Row }
 
-// Returns the number of people in each of `bands`.
+// Returns the number of people in each of `bands`, with any heaping smoothed out.
 pub fn redistribute(rows: [Row], bands: Bands) -> List<Int> {
   // The site's total is preserved.
   claim result.sum() == rows.sum(row => row.people)
   claim result.size == bands.size and every count in result { count >= 0 }
 
+  split = heaping.split_guesses(rows)
   var counts = List.filled(bands.size, 0)
-  for row in rows {
-    add_counts(edit counts, spread(row, curve.year_weights(row, rows), bands))
+  for row in split.believed {
+    add_counts(edit counts, spread(row, curve.year_weights(row, split.believed), bands))
+  }
+
+  for row in split.guessed {
+    add_counts(edit counts, spread(row, curve.even_weights(row.ages), bands))
   }
 
   counts

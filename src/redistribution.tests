@@ -1,4 +1,4 @@
-import ./helpers { bands, row }
+import ./helpers { bands, row, single_year_rows }
 
 test "rows that fit the common bands are only added up" {
   rows = [row("3", 2), row("0-2", 7), row("5-9", 4), row("12+", 1)]
@@ -42,10 +42,21 @@ test "a young population is recovered from five broad bands" {
   }
 }
 
-test "any rows keep their total, and stay within their ages" (rows: List<Row>) {
+test "smoothing takes the spikes out of a heaped site" {
+  // There are 100 people of each age, and 60 of them give the nearest round age.
+  rows =
+    single_year_rows(age => if age < 3 or age > 87 { 100 } else if age % 5 == 0 { 340 } else { 40 })
+  expect redistribute(rows, helpers.single_years())[..90].all(count => count == 100)
+}
+
+test "any rows keep their total, and stay within their ages or two years of a round one" (
+  rows: List<Row>,
+) {
   counts = redistribute(rows, helpers.single_years())
   expect counts.sum() == rows.sum(row => row.people)
   for age, count in counts {
-    expect 0 <= count <= rows.filter(row => row.ages.has(age)).sum(row => row.people)
+    nearest_round = (age + 2) / 5 * 5
+    sources = rows.filter(row => row.ages.has(age) or row.ages.label() == "{nearest_round}")
+    expect 0 <= count <= sources.sum(row => row.people)
   }
 }
