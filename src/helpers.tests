@@ -1,6 +1,6 @@
 // Short ways to write bands and rows in tests.
 import ./ages { Band, Bands }
-import ./tallies { People, Row }
+import ./tallies { People, Row, Site }
 
 pub fn band(text: Str) -> Band { Band.read(text) else panic("the test's band is valid") }
 
@@ -15,4 +15,11 @@ pub fn single_years() -> Bands {
 // Rows for each age from 0 to 89.
 pub fn single_year_rows(people_aged: fn(Int) -> Int) -> List<Row> {
   List.filled_by(90, age => Row { ages: Band { first: age, last: age }, people: people_aged(age) })
+}
+
+pub fn site(female: [Row], male: [Row]) -> Site {
+  var made = Site { name: "Gate" }
+  for each_row in female { made.female.add(each_row) }
+  for each_row in male { made.male.add(each_row) }
+  made
 }

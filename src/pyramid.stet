@@ -1,11 +1,17 @@
 // Turns the sites' tallies into everything that may be published about them.
 import ./ages { Band, Bands }
+import ./certainty { Certainty, Evidence }
 import ./heaping { Heaping }
 import ./privacy { Cohort, Published, Threshold }
 import ./redistribution
 import ./tallies { Sex, Site }
 
-pub data Pyramid { published: Published, sites: List<SiteQuality> }
+pub type Pyramid {
+  pub readonly published: Published,
+  pub readonly sites: List<SiteQuality>,
+  female_grades: List<Certainty>,
+  male_grades: List<Certainty>,
+}
 
 // How well a site's ages were recorded. A sex is none if its heaping couldn't be measured.
 pub data SiteQuality { name: Text, female: Heaping?, male: Heaping? }
@@ -28,7 +34,17 @@ pub fn build(sites: [Site], bands: Bands, threshold: Threshold) -> Pyramid? {
   }
 
   published = try privacy.publish(cohorts, threshold)
-  Pyramid { published, sites: sites.map(site => quality_of(site)) }
+  Pyramid {
+    published,
+    sites: sites.map(site => quality_of(site)),
+    female_grades: grades(published, sites, :female),
+    male_grades: grades(published, sites, :male),
+  }
+}
+
+fn grades(published: Published, sites: [Site], sex: Sex) -> List<Certainty> {
+  evidence = Evidence(sites, sex)
+  published.cohorts.map(cohort => evidence.grade(cohort.ages, cohort.people(sex)))
 }
 
 fn quality_of(site: Site) -> SiteQuality {
@@ -60,3 +76,16 @@ fn bar_years(band: Band) -> Size {
 }
 
 pub fn Pyramid.total(self, sex: Sex) -> Int { @published.cohorts.sum(cohort => cohort.people(sex)) }
+
+// How far the count for `sex` in the published cohort `at` rests on estimates.
+pub fn Pyramid.grade(self, at: Size, sex: Sex) -> Certainty {
+  match sex {
+    :female => @female_grades[at]
+    :male => @male_grades[at]
+  }
+}
+
+// That count as it's shown, with its mark if it's an estimate.
+pub fn Pyramid.figure(self, at: Size, sex: Sex) -> Text {
+  "{@grade(at, sex).mark}{@published.cohorts[at].people(sex).with_commas()}"
+}

@@ -1,14 +1,20 @@
 // The pyramid as a plain table, for reading the figures in a terminal.
 import unicode
+import ./certainty { Certainty }
 import ./heaping
 import ./pyramid { Pyramid }
 
-pub fn render(pyramid: Pyramid) -> Text { "{counts_table(pyramid)}\n{heaping_table(pyramid)}" }
+pub fn render(pyramid: Pyramid) -> Text {
+  key = Certainty.all
+    .filter(grade => grade != :counted)
+    .map(grade => "{grade.mark} {grade.meaning}")
+  "{counts_table(pyramid)}\n{key.join(", ")}\n\n{heaping_table(pyramid)}"
+}
 
 fn counts_table(pyramid: Pyramid) -> Text {
   var rows: List<List<Text>> = [["Age", "Female", "Male"]]
-  for cohort in pyramid.published.cohorts {
-    rows.push([cohort.ages.label(), cohort.female.with_commas(), cohort.male.with_commas()])
+  for at, cohort in pyramid.published.cohorts {
+    rows.push([cohort.ages.label(), pyramid.figure(at, :female), pyramid.figure(at, :male)])
   }
 
   rows.push(["All", pyramid.total(:female).with_commas(), pyramid.total(:male).with_commas()])
