@@ -5,6 +5,7 @@ import cli
 import io
 import system
 import ./ages
+import ./chart
 import ./privacy { Threshold }
 import ./pyramid
 import ./report
@@ -17,6 +18,8 @@ data Options {
   out: cli.File?,  // save to this file instead of printing
   threshold: Threshold = 5,  // the smallest count that may be published
   bands: Text?,  // where the bands start, such as 0,5,12,18,60 (default: every 5 years up to 80)
+  title: Text = "Population by age and sex",  // the chart's heading
+  text: Bool,  // write the figures as a plain table instead of SVG
 }
 
 Options is cli.Cli {
@@ -59,8 +62,8 @@ fn run(options: Options) {
   refuse_to_overwrite_input(options)
 
   sites = read_tallies(options.files).sites()
-  chart = pyramid.build(sites, bands, options.threshold) else fail Failure.withheld
-  output = report.render(chart)
+  built = pyramid.build(sites, bands, options.threshold) else fail Failure.withheld
+  output = if options.text { report.render(built) } else { chart.render(built, options.title) }
   io.save_or_print(options.out?.path(), add => add(output))
 }
 

@@ -42,15 +42,15 @@ test "sites are added up in common bands" with scenarios {
       South            not measured  not measured
 
       """
-    expect run_command("north south --bands 0,5,18") == CommandResult { stdout: expected }
-    expect run_command("south north --bands 0,5,18") == CommandResult { stdout: expected }
+    expect run_command("north south --text --bands 0,5,18") == CommandResult { stdout: expected }
+    expect run_command("south north --text --bands 0,5,18") == CommandResult { stdout: expected }
   })
 }
 
 test "estimated figures are marked" with scenarios {
   with_tool(() => {
     // South's 0-4 slopes as 240, 240, 240, 213 and 187, which puts 771 of its 1,200 under three.
-    expect run_command("north south --bands 0,3 -k 3").stdout.starts_with("""
+    expect run_command("north south --text --bands 0,3 -k 3").stdout.starts_with("""
       Age  Female  Male
       0–2   ~~775     6
       3+    ~~447    13
@@ -60,7 +60,10 @@ test "estimated figures are marked" with scenarios {
 
 test "heaping is reported for each site and sex" with scenarios {
   with_tool(() => {
-    ran = run_command("", input: "site,sex,age,count\nA,f,30,40\nA,f,31,10\nA,m,30,6\nA,m,31,24")
+    ran = run_command(
+      "--text",
+      input: "site,sex,age,count\nA,f,30,40\nA,f,31,10\nA,m,30,6\nA,m,31,24",
+    )
     expect ran.stdout.contains("400 very rough, smoothed")
       and ran.stdout.contains("100 highly accurate\n")
   })

@@ -55,6 +55,9 @@ pub proof fn merging_never_inflates(scale: Scale, younger: Cohort, older: Cohort
     <= max(first, second)
 }
 
+// How far along the axis a tick is, in hundredths of a pixel.
+pub fn Scale.tick_length(self, tick: Int) -> Int { tick * full_length / @ticks }
+
 type Thousandths = Decimal(3)
 
 // The people per year at a tick.

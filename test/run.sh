@@ -20,7 +20,8 @@ expect_text() {
 
 printf 'site,sex,age,count\nA,f,0-9,12\nA,m,0-9,10\n' > in
 expect_exit 0 "$PROGRAM" in -o saved
-expect_text saved '5+'
+expect_text saved '<svg'
+expect_text saved '>5+<'
 
 expect_exit 3 "$PROGRAM" in --threshold 11
 expect_text err withheld

@@ -1,0 +1,171 @@
+// Draws the pyramid as SVG: males on the left, females on the right, and the ages between them.
+import markup
+import unicode
+import ./certainty { Certainty }
+import ./pyramid { Pyramid }
+import ./scale { Scale }
+import ./tallies { Sex }
+
+// Sizes in pixels.
+const page_width = 960
+const center = page_width / 2
+const margin = 40
+const half_gutter = 32
+const min_year_height = 7
+const min_bar_height = 16
+
+const ink = "#22303c"
+const soft_ink = "#5b6975"
+const rule_color = "#dfe4e8"
+
+// How one sex is drawn. `direction` is the way that its bars grow.
+table Side | sex: Sex | heading: Str | direction: Int | anchor: Str | color: Str | tint: Str
+    | outline: Str {
+  left  | :male   | "Male"   | -1 | "end"   | "#1f6f8b" | "#dcedf3" | "#0f4356"
+  right | :female | "Female" | 1  | "start" | "#c8602b" | "#fbe8db" | "#843911"
+}
+
+// The position that's `distance` pixels out from where this side's bars start.
+fn Side.x(self, distance: Int) -> Int { center + @direction * (half_gutter + distance) }
+
+type Length = Decimal(2)
+
+fn pixels(hundredths: Int) -> Text { Length.units(hundredths).text().without_trailing_zeros() }
+
+// The drawing so far, which reaches down to `y`.
+type Page { shapes: List<Html> = [], y: Int = 0 }
+
+pub fn render(pyramid: Pyramid, title: Str) -> Text {
+  var page = Page {}
+  page.add_heading(pyramid, title)
+  page.add_bars(pyramid)
+  page.add_legend()
+
+  height = page.y + margin
+  patterns = Side.all.flat_map(side => Certainty.all.map(grade => pattern(side, grade)))
+  svg: Html = """
+    <svg xmlns="http://www.w3.org/2000/svg" width="{page_width}" height="{height}" viewBox="0 0 {page_width} {height}" font-family="Helvetica, Arial, sans-serif">
+    <title>{title}</title>
+    <defs>
+    {patterns}</defs>
+    <rect width="{page_width}" height="{height}" fill="#fff"/>
+    {page.shapes}</svg>
+
+    """
+  svg.xml()
+}
+
+// The more of a figure is estimated, the wider its pale stripes are.
+fn pattern(side: Side, grade: Certainty) -> Html {
+  stripe = match grade {
+    :counted => "0"
+    :partly_estimated => "1.2"
+    :mostly_estimated => "6"
+  }
+
+  """
+    <pattern id="{side.name}-{grade.name}" width="7" height="7" patternUnits="userSpaceOnUse" patternTransform="rotate({45 * side.direction})"><rect width="7" height="7" fill="{side.color}"/><rect width="{stripe}" height="7" fill="{side.tint}"/></pattern>
+
+    """
+}
+
+type Style { size: Int = 13, color: Str = ink, anchor: Str = "start", weight: Str = "normal" }
+
+fn Page.add_text(edit self, x: Int, y: Int, text: Str, style: Style) {
+  @shapes.push("""
+    <text x="{x}" y="{y}" font-size="{style.size}" font-weight="{style.weight}" text-anchor="{style.anchor}" fill="{style.color}">{text}</text>
+
+    """)
+}
+
+// `length` is in hundredths of a pixel, and runs outward from `start` in the side's direction.
+fn Page.add_bar(
+  edit self,
+  side: Side,
+  grade: Certainty,
+  start: Int,
+  length: Int,
+  top: Int,
+  height: Int,
+) {
+  left = min(100 * start, 100 * start + side.direction * length)
+  @shapes.push("""
+    <rect x="{pixels(left)}" y="{top}" width="{pixels(length)}" height="{height}" fill="url(#{side.name}-{grade.name})" stroke="{side.outline}" stroke-width="0.75"/>
+
+    """)
+}
+
+fn Page.add_rule(edit self, x1: Int, y1: Int, x2: Int, y2: Int) {
+  @shapes.push("""
+    <line x1="{x1}" y1="{y1}" x2="{x2}" y2="{y2}" stroke="{rule_color}"/>
+
+    """)
+}
+
+// The largest font size, up to `size`, at which `text` is likely to fit in `width` pixels.
+fn fitted_size(text: Str, size: Int, width: Int) -> Int {
+  (width * 5 / (3 * max(unicode.display_width(text), 1))).clamp(1, size)
+}
+
+fn Page.add_heading(edit self, pyramid: Pyramid, title: Str) {
+  size = fitted_size(title, 26, page_width - 2 * margin)
+  @add_text(margin, 52, title, Style { size, weight: "bold" })
+
+  people = pyramid.total(:female) + pyramid.total(:male)
+  summary = "{people.with_commas()} people from {pyramid.sites.size.with_noun("intake site", "intake sites")}"
+  @add_text(margin, 76, summary, Style { size: 15, color: soft_ink })
+
+  @add_text(center, 116, "Age", Style { color: soft_ink, anchor: "middle" })
+  for side in Side.all {
+    style = Style { size: 16, color: side.color, anchor: side.anchor, weight: "bold" }
+    @add_text(side.x(0), 116, "{side.heading} {pyramid.total(side.sex).with_commas()}", style)
+  }
+
+  @y = 130
+}
+
+fn Page.add_bars(edit self, pyramid: Pyramid) {
+  cohorts = pyramid.published.cohorts
+  scale = Scale.fitting(cohorts)
+  fewest_years = cohorts.map(cohort => cohort.years).min() else panic("a chart has a band")
+  year_height = max(min_year_height, min_bar_height.ceil_div(fewest_years))
+  @add_axes(scale, @y + year_height * cohorts.sum(cohort => cohort.years))
+
+  for at, cohort in reverse cohorts {
+    height = year_height * cohort.years
+    text_y = @y + height / 2 + 4
+    @add_text(center, text_y, cohort.ages.label(), Style { anchor: "middle" })
+    for side in Side.all {
+      length = scale.bar_length(cohort.people(side.sex), cohort.years)
+      @add_bar(side, pyramid.grade(at, side.sex), side.x(0), length, @y, height)
+      figure = pyramid.figure(at, side.sex)
+      @add_text(side.x(length / 100 + 7), text_y, figure, Style { anchor: side.anchor })
+    }
+
+    @y += height
+  }
+
+  @y += 40
+  @add_text(center, @y, "People per year of age", Style { color: soft_ink, anchor: "middle" })
+}
+
+fn Page.add_axes(edit self, scale: Scale, baseline: Int) {
+  for side in Side.all {
+    for tick in 0..=scale.ticks {
+      x = side.x(scale.tick_length(tick) / 100)
+      label = scale.tick_label(tick)
+      size = fitted_size(label, 12, scale.tick_length(1) / 100)
+      @add_rule(x, @y, x, baseline + 5)
+      @add_text(x, baseline + 19, label, Style { size, color: soft_ink, anchor: "middle" })
+    }
+  }
+}
+
+fn Page.add_legend(edit self) {
+  @y += 36
+  for at, grade in Certainty.all {
+    x = 232 + 190 * at
+    for side in Side.all { @add_bar(side, grade, x, 2000, @y - 13, 18) }
+    @add_text(x + 28, @y, "{grade.mark} {grade.meaning}".trim(), Style {})
+  }
+}
