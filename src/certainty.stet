@@ -6,8 +6,8 @@ import ./tallies { Row, Sex, Site }
 
 pub table Certainty | mark: Str | meaning: Str {
   counted           | ""        | "counted"
-  partly_estimated  | "~"       | "partly estimated"
-  mostly_estimated  | "~~"      | "mostly estimated"
+  partly_estimated  | "*"       | "partly estimated"
+  mostly_estimated  | "**"      | "mostly estimated"
 }
 
 // What's known of the ages of one sex: every site's rows, with guessed ages widened to five years.

@@ -50,7 +50,7 @@ test "estimated bars are striped, and their figures are marked" {
   expect bars_in(svg, :right).map(bar => bar.fill)
     == ["url(#right-counted)", "url(#right-mostly_estimated)", "url(#right-mostly_estimated)"]
   expect bars_in(svg, :left).all(bar => bar.fill == "url(#left-counted)")
-  expect svg.contains(">11<") and svg.count(">~~12<") == 2
+  expect svg.contains(">11<") and svg.count(">**12<") == 2
 }
 
 test "the picture says nothing about the counts inside a merged band" {

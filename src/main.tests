@@ -35,7 +35,7 @@ test "sites are added up in common bands" with scenarios {
       18+        9     8
       All    1,222    19
 
-      ~ partly estimated, ~~ mostly estimated
+      * partly estimated, ** mostly estimated
 
       Whipple's index  Female        Male
       North            not measured  not measured
@@ -52,8 +52,8 @@ test "estimated figures are marked" with scenarios {
     // South's 0-4 slopes as 240, 240, 240, 213 and 187, which puts 771 of its 1,200 under three.
     expect run_command("north south --text --bands 0,3 -k 3").stdout.starts_with("""
       Age  Female  Male
-      0–2   ~~775     6
-      3+    ~~447    13
+      0–2   **775     6
+      3+    **447    13
       """)
   })
 }
