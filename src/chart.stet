@@ -2,6 +2,7 @@
 import markup
 import unicode
 import ./certainty { Certainty }
+import ./heaping
 import ./pyramid { Pyramid }
 import ./scale { Scale }
 import ./tallies { Sex }
@@ -11,6 +12,7 @@ const page_width = 960
 const center = page_width / 2
 const margin = 40
 const half_gutter = 32
+const line_height = 20
 const min_year_height = 7
 const min_bar_height = 16
 
@@ -20,9 +22,9 @@ const rule_color = "#dfe4e8"
 
 // How one sex is drawn. `direction` is the way that its bars grow.
 table Side | sex: Sex | heading: Str | direction: Int | anchor: Str | color: Str | tint: Str
-    | outline: Str {
-  left  | :male   | "Male"   | -1 | "end"   | "#1f6f8b" | "#dcedf3" | "#0f4356"
-  right | :female | "Female" | 1  | "start" | "#c8602b" | "#fbe8db" | "#843911"
+    | outline: Str | table_x: Int {
+  left  | :male   | "Male"   | -1 | "end"   | "#1f6f8b" | "#dcedf3" | "#0f4356" | 400
+  right | :female | "Female" | 1  | "start" | "#c8602b" | "#fbe8db" | "#843911" | 660
 }
 
 // The position that's `distance` pixels out from where this side's bars start.
@@ -40,6 +42,8 @@ pub fn render(pyramid: Pyramid, title: Str) -> Text {
   page.add_heading(pyramid, title)
   page.add_bars(pyramid)
   page.add_legend()
+  page.add_notes(pyramid)
+  page.add_heaping_table(pyramid)
 
   height = page.y + margin
   patterns = Side.all.flat_map(side => Certainty.all.map(grade => pattern(side, grade)))
@@ -168,4 +172,54 @@ fn Page.add_legend(edit self) {
     for side in Side.all { @add_bar(side, grade, x, 2000, @y - 13, 18) }
     @add_text(x + 28, @y, "{grade.mark} {grade.meaning}".trim(), Style {})
   }
+}
+
+fn Page.add_section(edit self, heading: Str) {
+  @y += 24
+  @add_rule(margin, @y, page_width - margin, @y)
+  @y += 26
+  @add_text(margin, @y, heading, Style { weight: "bold" })
+}
+
+fn Page.add_note(edit self, note: Str) {
+  @y += line_height
+  @add_text(margin, @y, note, Style { color: soft_ink })
+}
+
+fn Page.add_notes(edit self, pyramid: Pyramid) {
+  oldest = pyramid.published.cohorts.last() else panic("a chart has a band")
+  threshold = pyramid.published.threshold.with_commas()
+  @add_section("Reading this chart")
+  @add_note(
+    "Each figure is a number of people, and so is its bar's area. "
+      + "The band {oldest.ages.label()} is drawn up to age {oldest.ages.first + oldest.years}."
+  )
+  @add_note("Estimates come from dividing a site's broader bands, or from smoothing guessed ages.")
+  @add_note(
+    "For privacy, a band is merged with its neighbors if either sex has fewer than {threshold}."
+  )
+}
+
+fn Page.add_heaping_table(edit self, pyramid: Pyramid) {
+  name_width = Side.left.table_x - margin - 20
+  @add_section("Ages guessed to round numbers")
+  for side in Side.all {
+    @add_text(side.table_x, @y, side.heading, Style { color: side.color, weight: "bold" })
+  }
+
+  for site in pyramid.sites {
+    @y += line_height
+    @add_text(margin, @y, site.name, Style { size: fitted_size(site.name, 13, name_width) })
+    for side in Side.all {
+      @add_text(side.table_x, @y, heaping.describe(site.heaping(side.sex)), Style {})
+    }
+  }
+
+  @y += 6
+  @add_note(
+    "This is Whipple's index: 100 if ages ending in 0 or 5 aren't favored, and 500 if no others are given."
+  )
+  @add_note(
+    "Measuring it takes {heaping.min_sample} people aged 23 to 62, recorded in single years."
+  )
 }

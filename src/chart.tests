@@ -62,3 +62,11 @@ test "the title can't inject markup" {
   svg = drawn([row("1", 9)], [row("1", 9)], "<script> & \u{1}")
   expect svg.contains("&lt;script&gt; &amp; \u{fffd}") and not svg.contains("<script")
 }
+
+test "the notes give the threshold, the top of the open band and each site's heaping" {
+  svg = drawn([row("30", 40), row("31", 10)], [row("0+", 900)])
+  expect svg.contains("fewer than 5.") and svg.contains("The band 0+ is drawn up to age 90.")
+  expect svg.lines()
+    .any(line => line.contains("x=\"660\"") and line.contains(">400 very rough, smoothed<"))
+  expect svg.lines().any(line => line.contains("x=\"400\"") and line.contains(">not measured<"))
+}

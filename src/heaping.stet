@@ -3,7 +3,7 @@ import ./ages { Band }
 import ./tallies { Row }
 
 // A smaller sample says too little, and its index would say too much about individuals.
-const min_sample = 30
+pub const min_sample = 30
 
 // Of the `people` aged 23 to 62, `round` gave an age that ends in 0 or 5.
 pub type Heaping { round: Size, people: Size } where round <= people, people >= min_sample

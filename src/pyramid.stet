@@ -16,6 +16,13 @@ pub type Pyramid {
 // How well a site's ages were recorded. A sex is none if its heaping couldn't be measured.
 pub data SiteQuality { name: Text, female: Heaping?, male: Heaping? }
 
+pub fn SiteQuality.heaping(self, sex: Sex) -> Heaping? {
+  match sex {
+    :female => @female
+    :male => @male
+  }
+}
+
 // Returns none if the chart has to be withheld.
 pub fn build(sites: [Site], bands: Bands, threshold: Threshold) -> Pyramid? {
   claim (result is none)
