@@ -140,7 +140,7 @@ fn Page.add_bars(edit self, pyramid: Pyramid) {
     text_y = @y + height / 2 + 4
     @add_text(center, text_y, cohort.ages.label(), Style { anchor: "middle" })
     for side in Side.all {
-      length = scale.bar_length(cohort.people(side.sex), cohort.years)
+      length = scale.bar_length(cohort, side.sex)
       @add_bar(side, pyramid.grade(at, side.sex), side.x(0), length, @y, height)
       figure = pyramid.figure(at, side.sex)
       @add_text(side.x(length / 100 + 7), text_y, figure, Style { anchor: side.anchor })

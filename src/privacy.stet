@@ -37,7 +37,15 @@ pub fn publish(cohorts: [Cohort], threshold: Threshold) -> Published? {
   }
 
   var merged = List<Cohort>(), too_small: Cohort? = none
-  for cohort in cohorts {
+  for at, cohort in cohorts {
+    invariant every done in merged { done.female >= threshold and done.male >= threshold }
+    invariant if too_small is some(rest) { rest.female < threshold or rest.male < threshold }
+    invariant merged.sum(c => c.female) + (too_small?.female else 0)
+      == cohorts[..at].sum(c => c.female)
+    invariant merged.sum(c => c.male) + (too_small?.male else 0) == cohorts[..at].sum(c => c.male)
+    invariant merged.sum(c => c.years) + (too_small?.years else 0)
+      == cohorts[..at].sum(c => c.years)
+
     candidate = if too_small is some(younger) { join(younger, cohort) } else { cohort }
     if candidate.female >= threshold and candidate.male >= threshold {
       merged.push(candidate)

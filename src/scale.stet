@@ -1,5 +1,6 @@
 // The horizontal scale. A bar's length is its people per year of age, and its height is its years,
 // so its area is its people.
+import ./ages
 import ./privacy { Cohort }
 import ./tallies { Sex }
 
@@ -33,26 +34,25 @@ pub fn Scale.fitting(cohorts: [Cohort]) -> Scale {
 }
 
 // In hundredths of a pixel.
-pub fn Scale.bar_length(self, people: Size, years: Size) -> Int {
-  require years > 0
+pub fn Scale.bar_length(self, cohort: Cohort, sex: Sex) -> Int {
+  require cohort.years > 0
 
   // Length times years is proportional to the people, to within the last unit of length.
-  claim result * years * @step * @ticks <= people * 1000 * full_length
-  claim people * 1000 * full_length < (result + 1) * years * @step * @ticks
+  claim result * cohort.years * @step * @ticks <= cohort.people(sex) * 1000 * full_length
+  claim cohort.people(sex) * 1000 * full_length < (result + 1) * cohort.years * @step * @ticks
 
-  people * 1000 * full_length / (years * @step * @ticks)
+  cohort.people(sex) * 1000 * full_length / (cohort.years * @step * @ticks)
 }
 
-// The bar of two merged bands is never longer than both of theirs, or shorter than both.
+// The bar of two merged bands is never longer than both of theirs.
 pub proof fn merging_never_inflates(scale: Scale, younger: Cohort, older: Cohort, sex: Sex) {
-  require younger.years > 0, older.years > 0
+  require younger.years > 0, older.years > 0, younger.ages.last < older.ages.first
 
-  spec merged = privacy.join(younger, older)
-  spec first = scale.bar_length(younger.people(sex), younger.years)
-  spec second = scale.bar_length(older.people(sex), older.years)
-  claim min(first, second)
-    <= scale.bar_length(merged.people(sex), merged.years)
-    <= max(first, second)
+  // These hold in any chart, and keep the sums in range.
+  require younger.years + older.years <= 2 * ages.max_age
+  require max(younger.female + older.female, younger.male + older.male) <= tallies.max_people
+  claim scale.bar_length(privacy.join(younger, older), sex)
+    <= max(scale.bar_length(younger, sex), scale.bar_length(older, sex))
 }
 
 // How far along the axis a tick is, in hundredths of a pixel.

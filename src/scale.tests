@@ -19,13 +19,13 @@ test "the axis has round steps, from a handful of people to billions" {
 
 test "the same people over twice the years make half the length" {
   scale = Scale.fitting([cohort(1500, 5)])
-  expect scale.bar_length(1500, 5) == full_length
-  expect scale.bar_length(1500, 10) == full_length / 2
+  expect scale.bar_length(cohort(1500, 5), :male) == full_length
+  expect scale.bar_length(cohort(1500, 10), :male) == full_length / 2
 }
 
 type Years = Int where 1 <= it <= 140
 
 test "the longest bar fits, and fills over half of the axis" (people: People, years: Years) {
-  length = Scale.fitting([cohort(people, years)]).bar_length(max(people, 1), years)
+  length = Scale.fitting([cohort(people, years)]).bar_length(cohort(max(people, 1), years), :male)
   expect full_length / 2 < length <= full_length
 }
