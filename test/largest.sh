@@ -1,0 +1,24 @@
+#!/bin/sh
+# Runs the built program, $PROGRAM, on as many people as it allows, with the most bands.
+set -eu
+
+every_age=$(seq -s , 0 130)
+
+# There are 2,000 heaped sites of 5,000,000 people each, in half a million rows.
+awk 'BEGIN {
+  print "site,sex,age,count"
+  for (site = 0; site < 2000; site++)
+    for (age = 0; age < 125; age++) {
+      count = age % 5 == 0 ? 60000 : 10000
+      print "Site " site ",f," age "," count
+      print "Site " site ",m," age "," count
+    }
+}' > many.csv
+"$PROGRAM" many.csv --bands "$every_age" > many.svg
+grep -qF '>10,000,000,000 people from 2,000 intake sites<' many.svg
+test "$(grep -c '>300 very rough, smoothed<' many.svg)" = 4000
+
+# Nearly everyone is in one row, next to a row of one person.
+printf 'site,sex,age,count\nA,f,0-88,9999999998\nA,f,89,1\nA,m,0+,1\n' > lopsided.csv
+"$PROGRAM" lopsided.csv --bands "$every_age" --threshold 1 > lopsided.svg
+grep -qF '>Female 9,999,999,999<' lopsided.svg
