@@ -20,3 +20,24 @@
 5. A figure that isn't marked as estimated is exactly what the sites recorded for those ages.
 6. Nobody is moved to an age that their row rules out, except by two years from a guessed round age.
 7. Nobody is counted twice because a site's rows overlap.
+
+## Other rules
+
+- A site's rows for one sex can't overlap or repeat, even across files. That catches "0-5, 5-10", a
+  total row, and a file that's given twice. A site with two separate lists needs two names.
+- Site names that differ only in case or surrounding spaces are one site. Sites are listed by name.
+- An age that's in none of a site's rows has nobody. Both ends of a band such as 5-9 are included.
+- Ages run to 130, so that a code such as 999 is refused, and all counts together to 10 billion.
+- Columns can be in any order and case, and others are ignored. The separator can be a comma, a
+  semicolon, a tab or a bar.
+- Heaping is measured only on 30 people or more, and only in the five-year windows around 25, 30, …
+  60 that no broad row reaches into. "Chance" means within two standard deviations.
+- Smoothing applies to every round age from 5 up, unless a broad row is within two years of it.
+- An open band that starts after 80 thins out over ten years. A closed row that's at least ten years
+  wide and reaches 89, such as 60-99, thins out as an open one does.
+- The chart's open band is drawn up to where it thins out, whatever the oldest person's age.
+- Merging goes from the youngest band up, and a remainder that's too small joins the band before it.
+- No site's own counts are published, and nor is the number of estimated people in a figure. Site
+  names and heaping indexes are published whatever the threshold.
+- A withheld chart or a refused input leaves an existing `--out` file as it was. `--out` can't be
+  one of the named inputs.
