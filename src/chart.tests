@@ -1,4 +1,5 @@
-import ./helpers { bands, row, site }
+import ./helpers { Scheme, SmallThreshold, bands, random_camp, row, site }
+import ./picture { Picture, Rect, Words }
 import ./tallies { Row }
 
 fn drawn(female: [Row], male: [Row], title: Str = "Camp") -> Text {
@@ -7,26 +8,9 @@ fn drawn(female: [Row], male: [Row], title: Str = "Camp") -> Text {
   render(built, title)
 }
 
-data Bar { x: F64, y: F64, width: F64, height: F64, fill: Text }
-
-fn attribute(tag: Str, name: Str) -> Str {
-  (tag.cut_text(" {name}=\"").1 else panic("a bar has {name}")).cut('"').0
-}
-
-fn number(tag: Str, name: Str) -> F64 {
-  attribute(tag, name).to_float() else panic("it's a number")
-}
-
-// Reads one side's bars back from the SVG, youngest first, without the legend's three samples.
-fn bars_in(svg: Str, side: Side) -> List<Bar> {
-  tags = svg.lines().filter(line => line.contains("url(#{side.name}-"))
-  tags[..tags.size - 3].reversed().map(tag => Bar {
-    x: number(tag, "x"),
-    y: number(tag, "y"),
-    width: number(tag, "width"),
-    height: number(tag, "height"),
-    fill: attribute(tag, "fill"),
-  })
+// Reads one side's bars back from the SVG, youngest first.
+fn bars_in(svg: Str, side: Side) -> List<Rect> {
+  Picture.read(svg).bars().filter(bar => bar.fill.starts_with("url(#{side.name}-"))
 }
 
 test "bars are back to back, youngest at the bottom, with area in proportion to people" {
@@ -69,4 +53,90 @@ test "the notes give the threshold, the top of the open band and each site's hea
   expect svg.lines()
     .any(line => line.contains("x=\"660\"") and line.contains(">400 very rough, smoothed<"))
   expect svg.lines().any(line => line.contains("x=\"400\"") and line.contains(">not measured<"))
+}
+
+// The words on one side of the ages. A sex's side is the one that has its heading.
+fn is_on_side_of(heading: Words, x: F64) -> Bool { (x < 480) == (heading.x < 480) }
+
+fn check_side(picture: Picture, built: Pyramid, sex: Sex) {
+  cohorts = built.published.cohorts
+  counts = cohorts.map(cohort => if sex is :female { cohort.female } else { cohort.male })
+  heading =
+    picture.find("{if sex is :female { "Female" } else { "Male" }} {counts.sum().with_commas()}")
+  bars = picture.bars().filter(bar => is_on_side_of(heading, bar.x))
+  ticks = picture.ticks().filter(tick => is_on_side_of(heading, tick.x))
+  year_height = bars[0].height / F64(cohorts[0].years)
+  expect bars.size == cohorts.size and ticks.size >= 2
+
+  for at, bar in bars {
+    (start, tip) = if heading.x < 480 {
+      (bar.x + bar.width, bar.x)
+    } else {
+      (bar.x, bar.x + bar.width)
+    }
+
+    expect bar.height == year_height * F64(cohorts[at].years)
+    expect at == 0 or bar.y + bar.height == bars[at - 1].y
+
+    // Level with the bar are its ages, its figure just past its tip, and the other sex's figure.
+    [left, middle, right] = picture.words_level_with(bar) else panic("a band has three labels")
+    figure = if heading.x < 480 { left } else { right }
+    expect middle.text == cohorts[at].ages.label() and middle.x == 480
+    expect figure.text == "{"*".repeat(Int(built.grade(at, sex)))}{counts[at].with_commas()}"
+    expect 0 < (figure.x - start).abs() - bar.width < 8 and (figure.x - tip).abs() < 8
+    expect figure.anchor == if heading.x < 480 { "end" } else { "start" }
+    expect picture.key_for(bar).count("*") == figure.text.count("*")
+
+    // Measured against any tick, the bar gives its people per year. A tick is drawn on the pixel
+    // before its exact place, and a bar is rounded down to a hundredth of one.
+    per_year = F64(counts[at]) / F64(cohorts[at].years)
+    expect (ticks[0].x - start).abs() < 0.001 and ticks[0].value == 0
+    for tick in ticks[1..] {
+      distance = (tick.x - start).abs()
+      expect distance * per_year / tick.value < bar.width + 0.011
+      expect (distance + 1) * per_year / tick.value > bar.width
+    }
+
+    expect bar.width < (ticks[ticks.size - 1].x - start).abs() + 0.001
+  }
+}
+
+test "any camp's picture reads as its figures" (
+  seed: u32,
+  scheme: Scheme,
+  threshold: SmallThreshold,
+) {
+  built = pyramid.build(random_camp(seed), bands(scheme.starts), threshold) else return
+  picture = Picture.read(render(built, "Camp"))
+  for sex in Sex.all { check_side(picture, built, sex) }
+
+  cohorts = built.published.cohorts
+  people = cohorts.sum(cohort => cohort.female + cohort.male)
+  sites = if built.sites.size == 1 { "1 intake site" } else { "{built.sites.size} intake sites" }
+  expect picture.words[1].text == "{people.with_commas()} people from {sites}"
+
+  // The open band's note gives the age that its bar's height reaches.
+  top = cohorts.sum(cohort => cohort.years)
+  expect picture.words.any(words => words.text.ends_with("+ is drawn up to age {top}."))
+  expect picture.words.any(words => words.text.ends_with(" fewer than {threshold}."))
+
+  for quality in built.sites {
+    expect picture.cell(quality.name, "Female") == heaping.describe(quality.female)
+    expect picture.cell(quality.name, "Male") == heaping.describe(quality.male)
+  }
+}
+
+test "the axis gives people per year, on both sides" {
+  // The longest bar has 100 people in five years.
+  picture = Picture.read(drawn([row("0-4", 100), row("5+", 9)], [row("0-4", 25), row("5+", 9)]))
+  expect picture.ticks().map(tick => "{tick.value} at {tick.x}").join(", ")
+    == "0 at 448, 5 at 368, 10 at 288, 15 at 208, 20 at 128, "
+      + "0 at 512, 5 at 592, 10 at 672, 15 at 752, 20 at 832"
+}
+
+test "the more of a figure is estimated, the more of its bar is pale" {
+  picture = Picture.read(drawn([row("1", 9)], [row("1", 9)]))
+  side = each(Side.all)
+  stripes = Certainty.all.map(grade => picture.stripe_width("{side.name}-{grade.name}"))
+  expect 0 == stripes[0] < stripes[1] < stripes[2]
 }

@@ -1,4 +1,5 @@
-// Short ways to write bands and rows in tests.
+// Short ways to write bands and rows in tests, and random camps.
+import random
 import ./ages { Band, Bands }
 import ./tallies { People, Row, Site }
 
@@ -17,9 +18,45 @@ pub fn single_year_rows(people_aged: fn(Int) -> Int) -> List<Row> {
   List.filled_by(90, age => Row { ages: Band { first: age, last: age }, people: people_aged(age) })
 }
 
-pub fn site(female: [Row], male: [Row]) -> Site {
-  var made = Site { name: "Gate" }
+pub fn site(female: [Row], male: [Row], name: Str = "Gate") -> Site {
+  var made = Site { name }
   for each_row in female { made.female.add(each_row) }
   for each_row in male { made.male.add(each_row) }
   made
 }
+
+// Rows that leave gaps, in single years or broad bands, and often heaped.
+fn random_rows(edit rng: random.Rng) -> List<Row> {
+  widest = [1, 1, 3, 40][rng.below(4)]
+  most = [2, 8, 300][rng.below(3)]
+  heap = [1, 4][rng.below(2)]
+  end = rng.below(ages.max_age + 2)
+  var rows = List<Row>(), first = 0
+  while first < end {
+    last = min(first + rng.below(widest), ages.max_age)
+    people = rng.below(most) * if first % 5 == 0 { heap } else { 1 }
+    if rng.below(8) > 0 { rows.push(Row { ages: Band { first, last }, people }) }
+    first = last + 1
+  }
+
+  rng.shuffle(edit rows)
+  rows
+}
+
+pub fn random_camp(seed: u32) -> List<Site> {
+  var rng = random.new(seed), sites = List<Site>()
+  for at in 0..=rng.below(3) {
+    sites.push(site(random_rows(edit rng), random_rows(edit rng), "Gate {at}"))
+  }
+
+  sites
+}
+
+pub table Scheme | starts: Str {
+  five_year      | "0,5,10,15,20,25,30,35,40,45,50,55,60,65,70,75,80"
+  planning       | "0,5,12,18,60"
+  uneven         | "0,1,2,29,30,31,100,130"
+  all_ages       | "0"
+}
+
+pub type SmallThreshold = Int where 1 <= it <= 200
