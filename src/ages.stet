@@ -41,9 +41,20 @@ pub fn Band.width(self) -> Size { @last - @first + 1 }
 
 pub fn Band.has(self, age: Int) -> Bool { @first <= age <= @last }
 
-pub fn Band.contains(self, other: Band) -> Bool { @first <= other.first and other.last <= @last }
+pub fn Band.contains(self, other: Band) -> Bool {
+  claim result == every age in other.first..=other.last { @first <= age <= @last }
 
-pub fn Band.overlaps(self, other: Band) -> Bool { @first <= other.last and other.first <= @last }
+  @first <= other.first and other.last <= @last
+}
+
+pub fn Band.overlaps(self, other: Band) -> Bool {
+  claim result == any age in other.first..=other.last { @first <= age <= @last }
+
+  @first <= other.last and other.first <= @last
+}
+
+// True if some of `other` is inside this band, and some is outside.
+pub spec fn Band.divides(self, other: Band) -> Bool { @overlaps(other) and not @contains(other) }
 
 // The number of years from the band's start to the age by which hardly anyone is left in it.
 pub fn Band.years_to_fade(self) -> Int { max(fade_age - @first, min_fade_years) }

@@ -1,4 +1,6 @@
 // Merges bands until every count is large enough to publish.
+part proofs/privacy
+
 import ./ages { Band }
 import ./tallies { Sex }
 
@@ -15,15 +17,60 @@ pub fn Cohort.people(self, sex: Sex) -> Size {
   }
 }
 
+// The bars are as tall as the label says. An open band's label has no end to compare with.
+pub spec fn Cohort.spans_its_ages(self) -> Bool {
+  @years > 0 and (@ages.is_open() or @ages.first + @years == @ages.last + 1)
+}
+
+// The age that the bars are drawn up to.
+pub spec fn Cohort.top(self) -> Int { @ages.first + @years }
+
+// Each band starts the year after the one before it ends, so none overlap or leave a gap.
+pub spec fn are_consecutive(cohorts: [Cohort]) -> Bool {
+  every at in 1..cohorts.size { cohorts[at].ages.first == cohorts[at - 1].ages.last + 1 }
+}
+
+// True if `span` is made of whole cohorts, as one cohort's ages are, or a run of them.
+pub spec fn is_whole(span: Band, cohorts: [Cohort]) -> Bool {
+  every cohort in cohorts { not span.divides(cohort.ages) }
+}
+
+pub spec fn people_in(span: Band, cohorts: [Cohort], sex: Sex) -> Int {
+  cohorts.sum(cohort => if span.contains(cohort.ages) { cohort.people(sex) } else { 0 })
+}
+
+// Both start at the same age, end at the same age, and are drawn up to the same age.
+pub spec fn has_same_ends(merged: [Cohort], parts: [Cohort]) -> Bool {
+  if merged.size == 0 or parts.size == 0 { return merged.size == parts.size }
+  oldest = merged[merged.size - 1]
+  oldest_part = parts[parts.size - 1]
+  merged[0].ages.first == parts[0].ages.first
+    and oldest.ages.last == oldest_part.ages.last
+    and oldest.top() == oldest_part.top()
+}
+
+// A merged band, or a run of them, is made of whole parts and has just their people.
+pub spec fn keeps_people_in_place(merged: [Cohort], parts: [Cohort]) -> Bool {
+  every span: Band {
+    if is_whole(span, merged) {
+      is_whole(span, parts)
+        and every sex: Sex { people_in(span, merged, sex) == people_in(span, parts, sex) }
+    }
+  }
+}
+
 // Only this module can make one, so what's drawn from it has always been through `publish`.
 pub type Published { pub readonly threshold: Threshold, pub readonly cohorts: List<Cohort> }
   // No published count is below the threshold.
   claim every cohort in @cohorts { cohort.female >= @threshold and cohort.male >= @threshold }
   claim @cohorts.size > 0
+  claim are_consecutive(@cohorts) and every cohort in @cohorts { cohort.spans_its_ages() }
 
 // Returns none if the chart has to be withheld. Going from the youngest, each band ends as soon as
 // it's large enough, which keeps as many bands as possible. A small remainder joins the last band.
 pub fn publish(cohorts: [Cohort], threshold: Threshold) -> Published? {
+  proved require are_consecutive(cohorts) and every cohort in cohorts { cohort.spans_its_ages() }
+
   // The chart is withheld only if even one band for all ages would be too small.
   claim (result is none)
     == (cohorts.sum(c => c.female) < threshold or cohorts.sum(c => c.male) < threshold)
@@ -36,6 +83,19 @@ pub fn publish(cohorts: [Cohort], threshold: Threshold) -> Published? {
       and published.cohorts.sum(c => c.years) == cohorts.sum(c => c.years)
   }
 
+  // It covers the same ages, and moves nobody to another band's.
+  claim if result is some(published) {
+    has_same_ends(published.cohorts, cohorts) and keeps_people_in_place(published.cohorts, cohorts)
+  }
+
+  // Each published count is the sum of the bands that its label covers.
+  claim if result is some(published) {
+    every band in published.cohorts {
+      is_whole(band.ages, cohorts)
+        and every sex: Sex { band.people(sex) == people_in(band.ages, cohorts, sex) }
+    }
+  }
+
   var merged = List<Cohort>(), too_small: Cohort? = none
   for at, cohort in cohorts {
     invariant every done in merged { done.female >= threshold and done.male >= threshold }
@@ -45,8 +105,16 @@ pub fn publish(cohorts: [Cohort], threshold: Threshold) -> Published? {
     invariant merged.sum(c => c.male) + (too_small?.male else 0) == cohorts[..at].sum(c => c.male)
     invariant merged.sum(c => c.years) + (too_small?.years else 0)
       == cohorts[..at].sum(c => c.years)
+    invariant is_merging(with_rest(merged, too_small), cohorts[..at])
 
     candidate = if too_small is some(younger) { join(younger, cohort) } else { cohort }
+    prove is_merging(merged + [candidate], cohorts[..at + 1]) by {
+      take_next(with_rest(merged, too_small), cohorts, at)
+      if too_small is some(younger) {
+        join_last(merged, younger, cohort, candidate, cohorts[..at + 1])
+      }
+    }
+
     if candidate.female >= threshold and candidate.male >= threshold {
       merged.push(candidate)
       too_small = none
@@ -56,7 +124,13 @@ pub fn publish(cohorts: [Cohort], threshold: Threshold) -> Published? {
   }
 
   last = try merged.pop()
-  merged.push(if too_small is some(oldest) { join(last, oldest) } else { last })
+  top_band = if too_small is some(oldest) { join(last, oldest) } else { last }
+  prove is_merging(merged + [top_band], cohorts) by {
+    if too_small is some(oldest) { join_last(merged, last, oldest, top_band, cohorts) }
+  }
+
+  merged.push(top_band)
+  proof each_stands_alone(merged)
   Published { threshold, cohorts: merged }
 }
 

@@ -12,6 +12,9 @@ pub type Pyramid {
   female_grades: List<Certainty>,
   male_grades: List<Certainty>,
 }
+  // The published bands follow on from each other, so each age is in exactly one.
+  claim @published.cohorts[0].ages.first == 0
+  claim @published.cohorts[@published.cohorts.size - 1].ages.last == ages.max_age
 
 // How well a site's ages were recorded. A sex is none if its heaping couldn't be measured.
 pub data SiteQuality { name: Text, female: Heaping?, male: Heaping? }
@@ -33,10 +36,24 @@ pub fn build(sites: [Site], bands: Bands, threshold: Threshold) -> Pyramid? {
       and pyramid.published.cohorts.sum(c => c.male) == recorded(sites, :male)
   }
 
+  // The top of the chart depends on the common bands alone, and not on anyone's age.
+  claim if result is some(pyramid) {
+    spec shown = pyramid.published.cohorts
+    shown[shown.size - 1].top() == max(90, bands[bands.size - 1].first + 10)
+  }
+
   female = common_counts(sites, :female, bands)
   male = common_counts(sites, :male, bands)
   var cohorts = List<Cohort>()
   for at, band in bands {
+    invariant cohorts.size == at
+    invariant every done in 0..at {
+      cohorts[done].ages == bands[done]
+        and cohorts[done].years == bar_years(bands[done])
+        and cohorts[done].female == female[done]
+        and cohorts[done].male == male[done]
+    }
+
     cohorts.push(Cohort { ages: band, years: bar_years(band), female: female[at], male: male[at] })
   }
 

@@ -1,0 +1,75 @@
+// Why `publish` keeps its claims. It only ever takes the next band, or joins its last two.
+part of privacy
+
+spec fn with_rest(merged: [Cohort], rest: Cohort?) -> [Cohort] {
+  if rest is some(last) { merged + [last] } else { merged }
+}
+
+spec fn is_merging(merged: [Cohort], parts: [Cohort]) -> Bool {
+  opaque
+  are_consecutive(merged)
+    and (every cohort in merged { cohort.spans_its_ages() })
+    and has_same_ends(merged, parts)
+    and keeps_people_in_place(merged, parts)
+}
+
+proof fn take_next(merged: [Cohort], parts: [Cohort], at: Int) {
+  require 0 <= at < parts.size, are_consecutive(parts), parts[at].spans_its_ages()
+  require is_merging(merged, parts[..at])
+  claim is_merging(merged + [parts[at]], parts[..at + 1])
+
+  prove parts[..at + 1] == parts[..at] + [parts[at]]
+  prove keeps_people_in_place(merged + [parts[at]], parts[..at] + [parts[at]])
+}
+
+proof fn join_last(
+  merged: [Cohort],
+  younger: Cohort,
+  older: Cohort,
+  joined: Cohort,
+  parts: [Cohort],
+) {
+  require is_merging(merged + [younger] + [older], parts)
+  require joined.ages.first == younger.ages.first and joined.ages.last == older.ages.last
+  require joined.years == younger.years + older.years
+  require joined.female == younger.female + older.female
+    and joined.male == younger.male + older.male
+  claim is_merging(merged + [joined], parts)
+
+  spec apart = merged + [younger] + [older]
+  prove apart[merged.size] == younger and apart[merged.size + 1] == older
+  prove older.ages.first == younger.ages.last + 1
+  prove younger.spans_its_ages() and older.spans_its_ages() and joined.spans_its_ages()
+  prove are_consecutive(merged + [joined])
+  prove has_same_ends(merged + [joined], parts)
+  prove keeps_people_in_place(merged + [joined], apart)
+  prove keeps_people_in_place(merged + [joined], parts)
+}
+
+// No other cohort has any of a cohort's ages.
+pub proof fn each_stands_alone(cohorts: [Cohort]) {
+  require are_consecutive(cohorts)
+  claim every cohort in cohorts {
+    is_whole(cohort.ages, cohorts)
+      and every sex: Sex { people_in(cohort.ages, cohorts, sex) == cohort.people(sex) }
+  }
+
+  ages_rise(cohorts)
+  prove every at in 0..cohorts.size {
+    every sex: Sex {
+      people_in(cohorts[at].ages, cohorts, sex) == cohorts[at].people(sex)
+    }
+  } by {
+    spec span = cohorts[at].ages
+    sum_differs_at(cohorts, at, c => if span.contains(c.ages) { c.people(sex) } else { 0 }, _ => 0)
+  }
+}
+
+proof fn ages_rise(cohorts: [Cohort]) {
+  require are_consecutive(cohorts)
+  claim every older in 0..cohorts.size {
+    every younger in 0..older { cohorts[younger].ages.last < cohorts[older].ages.first }
+  }
+
+  if cohorts.size > 1 { ages_rise(cohorts[..cohorts.size - 1]) }
+}
