@@ -10,6 +10,9 @@ const min_fade_years = 10
 
 pub type Age = Int where 0 <= it <= max_age
 
+// How many years of age a bar spans. An open band that starts at max_age is drawn past it.
+pub type Years = Int where 1 <= it <= max_age + min_fade_years
+
 // The ages from `first` to `last`, with both included. An open band, such as 60+, ends at max_age.
 pub data Band { first: Age, last: Age } where first <= last
 

@@ -1,16 +1,16 @@
 // Merges bands until every count is large enough to publish.
 part proofs/privacy
 
-import ./ages { Band }
-import ./tallies { Sex }
+import ./ages { Band, Years }
+import ./tallies { People, Sex }
 
 // The smallest count that may be published.
 pub type Threshold = Int where it >= 1
 
 // The people in one band of the chart. `years` is how many years of age its bars span.
-pub data Cohort { ages: Band, years: Size, female: Size, male: Size }
+pub data Cohort { ages: Band, years: Years, female: People, male: People }
 
-pub fn Cohort.people(self, sex: Sex) -> Size {
+pub fn Cohort.people(self, sex: Sex) -> People {
   match sex {
     :female => @female
     :male => @male
@@ -19,7 +19,7 @@ pub fn Cohort.people(self, sex: Sex) -> Size {
 
 // The bars are as tall as the label says. An open band's label has no end to compare with.
 pub spec fn Cohort.spans_its_ages(self) -> Bool {
-  @years > 0 and (@ages.is_open() or @ages.first + @years == @ages.last + 1)
+  @ages.is_open() or @ages.first + @years == @ages.last + 1
 }
 
 // The age that the bars are drawn up to.
@@ -59,6 +59,14 @@ pub spec fn keeps_people_in_place(merged: [Cohort], parts: [Cohort]) -> Bool {
   }
 }
 
+// True if one of the parts inside `merged` has at least as many people per year as it does.
+pub spec fn has_denser_part(merged: Cohort, parts: [Cohort], sex: Sex) -> Bool {
+  any part in parts {
+    merged.ages.contains(part.ages)
+      and merged.people(sex) * part.years <= part.people(sex) * merged.years
+  }
+}
+
 // Only this module can make one, so what's drawn from it has always been through `publish`.
 pub type Published { pub readonly threshold: Threshold, pub readonly cohorts: List<Cohort> }
   // No published count is below the threshold.
@@ -93,6 +101,13 @@ pub fn publish(cohorts: [Cohort], threshold: Threshold) -> Published? {
     every band in published.cohorts {
       is_whole(band.ages, cohorts)
         and every sex: Sex { band.people(sex) == people_in(band.ages, cohorts, sex) }
+    }
+  }
+
+  // However many bands become one, it has no more people per year than the densest of them.
+  claim if result is some(published) {
+    every band in published.cohorts {
+      every sex: Sex { has_denser_part(band, cohorts, sex) }
     }
   }
 
@@ -134,7 +149,7 @@ pub fn publish(cohorts: [Cohort], threshold: Threshold) -> Published? {
   Published { threshold, cohorts: merged }
 }
 
-pub fn join(younger: Cohort, older: Cohort) -> Cohort {
+fn join(younger: Cohort, older: Cohort) -> Cohort {
   Cohort {
     ages: Band { first: younger.ages.first, last: older.ages.last },
     years: younger.years + older.years,

@@ -1,7 +1,6 @@
 // The horizontal scale. A bar's length is its people per year of age, and its height is its years,
 // so its area is its people.
-import ./ages
-import ./privacy { Cohort }
+import ./privacy { Cohort, Threshold }
 import ./tallies { Sex }
 
 // The length of the whole axis, in hundredths of a pixel.
@@ -9,14 +8,26 @@ pub const full_length = 32_000
 
 const max_ticks = 6
 
-// An axis with `ticks` steps. A step is in thousandths of a person per year, since a small group in
-// a wide band has less than one.
-pub data Scale { step: Int, ticks: Int } where step > 0, ticks > 0
+// In thousandths of a person per year, since a small group in a wide band has less than one.
+type Step = Int where 1 <= it <= 1000 * tallies.max_people
+type Ticks = Int where 1 <= it <= max_ticks
+
+// An axis with `ticks` steps.
+pub data Scale { step: Step, ticks: Ticks }
 
 // The finest scale with round steps on which every bar fits.
 pub fn Scale.fitting(cohorts: [Cohort]) -> Scale {
+  claim every cohort in cohorts {
+    every sex: Sex { result.bar_length(cohort, sex) <= full_length }
+  }
+
   var longest = 1
-  for cohort in cohorts {
+  for at, cohort in cohorts {
+    invariant longest >= 1
+    invariant every done in cohorts[..at] {
+      1000 * done.female <= longest * done.years and 1000 * done.male <= longest * done.years
+    }
+
     for sex in Sex.all {
       longest = max(longest, (1000 * cohort.people(sex)).ceil_div(cohort.years))
     }
@@ -35,7 +46,7 @@ pub fn Scale.fitting(cohorts: [Cohort]) -> Scale {
 
 // In hundredths of a pixel.
 pub fn Scale.bar_length(self, cohort: Cohort, sex: Sex) -> Int {
-  require cohort.years > 0
+  claim never panics
 
   // Length times years is proportional to the people, to within the last unit of length.
   claim result * cohort.years * @step * @ticks <= cohort.people(sex) * 1000 * full_length
@@ -44,19 +55,70 @@ pub fn Scale.bar_length(self, cohort: Cohort, sex: Sex) -> Int {
   cohort.people(sex) * 1000 * full_length / (cohort.years * @step * @ticks)
 }
 
-// The bar of two merged bands is never longer than both of theirs.
-pub proof fn merging_never_inflates(scale: Scale, younger: Cohort, older: Cohort, sex: Sex) {
-  require younger.years > 0, older.years > 0, younger.ages.last < older.ages.first
+// On any scale, a published bar is no longer than the longest of the bands that were merged into
+// it.
+pub proof fn merging_never_inflates(scale: Scale, parts: [Cohort], threshold: Threshold, sex: Sex) {
+  require privacy.are_consecutive(parts), every part in parts { part.spans_its_ages() }
+  claim if privacy.publish(parts, threshold) returns some(published) {
+    every merged in published.cohorts {
+      any part in parts {
+        merged.ages.contains(part.ages)
+          and scale.bar_length(merged, sex) <= scale.bar_length(part, sex)
+      }
+    }
+  }
 
-  // These hold in any chart, and keep the sums in range.
-  require younger.years + older.years <= 2 * ages.max_age
-  require max(younger.female + older.female, younger.male + older.male) <= tallies.max_people
-  claim scale.bar_length(privacy.join(younger, older), sex)
-    <= max(scale.bar_length(younger, sex), scale.bar_length(older, sex))
+  prove every one: Cohort {
+    every other: Cohort {
+      if one.people(sex) * other.years <= other.people(sex) * one.years {
+        scale.bar_length(one, sex) <= scale.bar_length(other, sex)
+      }
+    }
+  } by {
+    denser_is_longer(scale, one, other, sex)
+  }
+}
+
+proof fn denser_is_longer(scale: Scale, one: Cohort, other: Cohort, sex: Sex) {
+  require one.people(sex) * other.years <= other.people(sex) * one.years
+  claim scale.bar_length(one, sex) <= scale.bar_length(other, sex)
+
+  spec axis = scale.step * scale.ticks
+  spec stretch = 1000 * full_length
+  prove one.people(sex) * other.years * axis <= other.people(sex) * one.years * axis
+  quotients_keep_order(
+    one.people(sex) * stretch,
+    one.years * axis,
+    other.people(sex) * stretch,
+    other.years * axis,
+  )
+}
+
+proof fn quotients_keep_order(a: Int, b: Int, c: Int, d: Int) {
+  require a >= 0, b > 0, c >= 0, d > 0, a * d <= c * b
+  claim a / b <= c / d
+
+  prove a / b * b * d <= a * d
+  prove a / b * d <= c
 }
 
 // How far along the axis a tick is, in hundredths of a pixel.
 pub fn Scale.tick_length(self, tick: Int) -> Int { tick * full_length / @ticks }
+
+// A bar reaches a tick if it has the tick's people per year, and doesn't pass it unless it has
+// more.
+pub proof fn ticks_measure_bars(scale: Scale, tick: Int, cohort: Cohort, sex: Sex) {
+  require 0 <= tick <= scale.ticks
+
+  spec at_tick = tick * scale.step * cohort.years
+  claim if 1000 * cohort.people(sex) >= at_tick {
+    scale.bar_length(cohort, sex) >= scale.tick_length(tick)
+  }
+
+  claim if 1000 * cohort.people(sex) <= at_tick {
+    scale.bar_length(cohort, sex) <= scale.tick_length(tick)
+  }
+}
 
 type Thousandths = Decimal(3)
 

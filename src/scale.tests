@@ -1,3 +1,4 @@
+import ./ages { Years }
 import ./helpers { band }
 import ./tallies { People }
 
@@ -22,8 +23,6 @@ test "the same people over twice the years make half the length" {
   expect scale.bar_length(cohort(1500, 5), :male) == full_length
   expect scale.bar_length(cohort(1500, 10), :male) == full_length / 2
 }
-
-type Years = Int where 1 <= it <= 140
 
 test "the longest bar fits, and fills over half of the axis" (people: People, years: Years) {
   length = Scale.fitting([cohort(people, years)]).bar_length(cohort(max(people, 1), years), :male)

@@ -11,6 +11,9 @@ spec fn is_merging(merged: [Cohort], parts: [Cohort]) -> Bool {
     and (every cohort in merged { cohort.spans_its_ages() })
     and has_same_ends(merged, parts)
     and keeps_people_in_place(merged, parts)
+    and every cohort in merged {
+      every sex: Sex { has_denser_part(cohort, parts, sex) }
+    }
 }
 
 proof fn take_next(merged: [Cohort], parts: [Cohort], at: Int) {
@@ -44,6 +47,26 @@ proof fn join_last(
   prove has_same_ends(merged + [joined], parts)
   prove keeps_people_in_place(merged + [joined], apart)
   prove keeps_people_in_place(merged + [joined], parts)
+  prove every sex: Sex { has_denser_part(joined, parts, sex) } by {
+    // The joined band's density is between those of its two halves.
+    if younger.people(sex) * older.years <= older.people(sex) * younger.years {
+      inherit_denser_part(joined, older, parts, sex)
+    } else {
+      inherit_denser_part(joined, younger, parts, sex)
+    }
+  }
+}
+
+proof fn inherit_denser_part(joined: Cohort, half: Cohort, parts: [Cohort], sex: Sex) {
+  require joined.ages.contains(half.ages), has_denser_part(half, parts, sex)
+  require joined.people(sex) * half.years <= half.people(sex) * joined.years
+  claim has_denser_part(joined, parts, sex)
+
+  prove every part in parts {
+    if half.people(sex) * part.years <= part.people(sex) * half.years {
+      joined.people(sex) * part.years <= part.people(sex) * joined.years
+    }
+  }
 }
 
 // No other cohort has any of a cohort's ages.
