@@ -1,6 +1,6 @@
 // Measures how far a tally's ages pile up on those ending in 0 or 5, and finds the guessed ones.
 import ./ages { Band }
-import ./tallies { Row }
+import ./tallies { Row, reaching_into, recorded_in }
 
 // A smaller sample says too little, and its index would say too much about individuals.
 pub const min_sample = 30
@@ -57,6 +57,30 @@ pub fn describe(measured: Heaping?) -> Text {
   "{heaping.index()} {quality(heaping.index())}{action}"
 }
 
+// How many years a row's people may be from the ages that it gives.
+spec fn leeway(row: Row) -> Int {
+  age = row.ages.first
+  if age == row.ages.last and age % 5 == 0 and 5 <= age <= 125 { 2 } else { 0 }
+}
+
+// The people who are inside `span` even if every round age was a guess.
+pub spec fn fewest_in(span: Band, rows: [Row]) -> Int {
+  rows.sum(row => {
+    is_inside =
+      span.first <= row.ages.first - leeway(row) and row.ages.last + leeway(row) <= span.last
+    if is_inside { row.people } else { 0 }
+  })
+}
+
+// The people who could be inside `span` if every round age was a guess.
+pub spec fn most_in(span: Band, rows: [Row]) -> Int {
+  rows.sum(row => {
+    is_near =
+      row.ages.first - leeway(row) <= span.last and span.first <= row.ages.last + leeway(row)
+    if is_near { row.people } else { 0 }
+  })
+}
+
 // A tally, split into people whose age is believed and people whose age was a guess. Each guessed
 // row covers the five years around its round age.
 pub data Split { believed: List<Row>, guessed: List<Row> }
@@ -65,9 +89,29 @@ pub fn split_guesses(rows: [Row]) -> Split {
   claim result.believed.sum(row => row.people) + result.guessed.sum(row => row.people)
     == rows.sum(row => row.people)
 
+  // Every age is believed unless heaping was detected.
+  claim (measure(rows) is some(heaping) and heaping.is_detected())
+    or (result.believed == rows and result.guessed.is_empty())
+
+  // Only a round age is doubted, and only by two years.
+  claim every span: Band {
+    fewest_in(span, rows) <= recorded_in(span, result.believed) + recorded_in(span, result.guessed)
+      and reaching_into(span, result.believed) + reaching_into(span, result.guessed)
+        <= most_in(span, rows)
+  }
+
   is_heaped = measure(rows) is some(heaping) and heaping.is_detected()
   var believed = List<Row>(), guessed = List<Row>()
-  for row in rows {
+  for at, row in rows {
+    invariant is_heaped or (believed == rows[..at] and guessed.is_empty())
+    invariant every span: Band {
+      fewest_in(span, rows[..at]) <= recorded_in(span, believed) + recorded_in(span, guessed)
+    }
+
+    invariant every span: Band {
+      reaching_into(span, believed) + reaching_into(span, guessed) <= most_in(span, rows[..at])
+    }
+
     guesses = if is_heaped { guesses_in(row, rows) } else { 0 }
     believed.push(Row { ages: row.ages, people: row.people - guesses })
     if guesses > 0 {
@@ -80,6 +124,8 @@ pub fn split_guesses(rows: [Row]) -> Split {
 
 // How many more people a round age has than the average of the four ages around it.
 fn guesses_in(row: Row, rows: [Row]) -> Int {
+  claim result >= 0 and (result == 0 or leeway(row) == 2)
+
   age = row.ages.first
   is_round = row.ages.is_single_year() and age % 5 == 0 and 0 < age < ages.max_age
   if not is_round or not is_in_single_years(rows, window(age)) { return 0 }

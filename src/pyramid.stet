@@ -1,9 +1,11 @@
 // Turns the sites' tallies into everything that may be published about them.
+part proofs/pyramid
+
 import ./ages { Band, Bands }
 import ./certainty { Certainty, Evidence }
 import ./heaping { Heaping }
 import ./privacy { Cohort, Published, Threshold }
-import ./redistribution
+import ./redistribution { is_run_of, placed_in }
 import ./tallies { Sex, Site }
 
 pub type Pyramid {
@@ -42,6 +44,21 @@ pub fn build(sites: [Site], bands: Bands, threshold: Threshold) -> Pyramid? {
     shown[shown.size - 1].top() == max(90, bands[bands.size - 1].first + 10)
   }
 
+  // A published band, or a run of them, has everyone whose row puts them there, and nobody whose
+  // row rules it out, give or take two years from a round age.
+  claim if result is some(pyramid) {
+    spec shown = pyramid.published.cohorts
+    every span: Band {
+      every sex: Sex {
+        if privacy.is_whole(span, shown) {
+          fewest_in(span, sites, sex)
+            <= privacy.people_in(span, shown, sex)
+            <= most_in(span, sites, sex)
+        }
+      }
+    }
+  }
+
   female = common_counts(sites, :female, bands)
   male = common_counts(sites, :male, bands)
   var cohorts = List<Cohort>()
@@ -57,6 +74,8 @@ pub fn build(sites: [Site], bands: Bands, threshold: Threshold) -> Pyramid? {
     cohorts.push(Cohort { ages: band, years: bar_years(band), female: female[at], male: male[at] })
   }
 
+  proof cohorts_match_counts(cohorts, bands, female, :female)
+  proof cohorts_match_counts(cohorts, bands, male, :male)
   published = try privacy.publish(cohorts, threshold)
   Pyramid {
     published,
@@ -83,12 +102,37 @@ spec fn recorded(sites: [Site], sex: Sex) -> Int {
   sites.sum(site => site.rows(sex).sum(row => row.people))
 }
 
+spec fn fewest_in(span: Band, sites: [Site], sex: Sex) -> Int {
+  sites.sum(site => heaping.fewest_in(span, site.rows(sex)))
+}
+
+spec fn most_in(span: Band, sites: [Site], sex: Sex) -> Int {
+  sites.sum(site => heaping.most_in(span, site.rows(sex)))
+}
+
 fn common_counts(sites: [Site], sex: Sex, bands: Bands) -> List<Int> {
   claim result.size == bands.size and result.sum() == recorded(sites, sex)
+  claim every span: Band {
+    if is_run_of(span, bands) {
+      fewest_in(span, sites, sex) <= placed_in(span, result, bands) <= most_in(span, sites, sex)
+    }
+  }
 
   var counts = List.filled(bands.size, 0)
-  for site in sites {
-    redistribution.add_counts(edit counts, redistribution.redistribute(site.rows(sex), bands))
+  for at, site in sites {
+    invariant counts.size == bands.size and counts.sum() == recorded(sites[..at], sex)
+    invariant every span: Band {
+      if is_run_of(span, bands) {
+        fewest_in(span, sites[..at], sex)
+          <= placed_in(span, counts, bands)
+          <= most_in(span, sites[..at], sex)
+      }
+    }
+
+    more = redistribution.redistribute(site.rows(sex), bands)
+    spec before = counts
+    redistribution.add_counts(edit counts, more)
+    proof redistribution.placings_add(before, more, counts, bands)
   }
 
   counts

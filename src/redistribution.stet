@@ -1,9 +1,22 @@
 // Moves one site's people of one sex from its own bands into the common ones.
+part proofs/redistribution
+
 import ./ages { Band, Bands }
 import ./apportion { apportion }
 import ./curve
-import ./heaping
-import ./tallies { Row }
+import ./heaping { fewest_in, most_in }
+import ./tallies { Row, reaching_into, recorded_in }
+
+// True if `span` is made of whole bands.
+pub spec fn is_run_of(span: Band, bands: [Band]) -> Bool {
+  every band in bands { not span.divides(band) }
+}
+
+// The people that `counts` has in those of `bands` that are inside `span`.
+pub spec fn placed_in(span: Band, counts: [Int], bands: [Band]) -> Int {
+  range_list(0, bands.size)
+    .sum(at => if span.contains(bands[at]) { counts.get(at) else 0 } else { 0 })
+}
 
 // Returns the number of people in each of `bands`, with any heaping smoothed out.
 pub fn redistribute(rows: [Row], bands: Bands) -> List<Int> {
@@ -11,16 +24,41 @@ pub fn redistribute(rows: [Row], bands: Bands) -> List<Int> {
   claim result.sum() == rows.sum(row => row.people)
   claim result.size == bands.size and every count in result { count >= 0 }
 
+  // Nobody is moved into or out of any run of bands, except as far as their row allows.
+  claim every span: Band {
+    if is_run_of(span, bands) {
+      fewest_in(span, rows) <= placed_in(span, result, bands) <= most_in(span, rows)
+    }
+  }
+
   split = heaping.split_guesses(rows)
   var counts = List.filled(bands.size, 0)
-  for row in split.believed {
-    add_counts(edit counts, spread(row, curve.year_weights(row, split.believed), bands))
+  for at, row in split.believed {
+    invariant counts.size == bands.size and every count in counts { count >= 0 }
+    invariant counts.sum() == split.believed[..at].sum(done => done.people)
+    invariant is_placing(counts, bands, split.believed[..at])
+
+    shares = spread(row, curve.year_weights(row, split.believed), bands)
+    spec before = counts
+    add_counts(edit counts, shares)
+    proof place_next(before, shares, counts, bands, split.believed[..at], row)
+    prove split.believed[..at + 1] == split.believed[..at] + [row]
   }
 
-  for row in split.guessed {
-    add_counts(edit counts, spread(row, curve.even_weights(row.ages), bands))
+  for at, row in split.guessed {
+    invariant counts.size == bands.size and every count in counts { count >= 0 }
+    invariant counts.sum()
+      == split.believed.sum(done => done.people) + split.guessed[..at].sum(done => done.people)
+    invariant is_placing(counts, bands, split.believed + split.guessed[..at])
+
+    shares = spread(row, curve.even_weights(row.ages), bands)
+    spec before = counts
+    add_counts(edit counts, shares)
+    proof place_next(before, shares, counts, bands, split.believed + split.guessed[..at], row)
+    prove split.believed + split.guessed[..at + 1] == split.believed + split.guessed[..at] + [row]
   }
 
+  prove is_placing(counts, bands, split.believed + split.guessed)
   counts
 }
 

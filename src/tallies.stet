@@ -10,6 +10,16 @@ pub type People = Int where 0 <= it <= max_people
 pub type Sex = female | male
 pub data Row { ages: Band, people: People }
 
+// The people whose rows put them inside `span`.
+pub spec fn recorded_in(span: Band, rows: [Row]) -> Int {
+  rows.sum(row => if span.contains(row.ages) { row.people } else { 0 })
+}
+
+// The people whose rows don't put them outside `span`.
+pub spec fn reaching_into(span: Band, rows: [Row]) -> Int {
+  rows.sum(row => if span.overlaps(row.ages) { row.people } else { 0 })
+}
+
 // One site's rows for one sex. An age that's in no row has nobody.
 pub type Tally { pub readonly rows: List<Row> = [] }
   // No age is counted twice.
