@@ -2,7 +2,7 @@
 // estimated people in a figure is a count too, and may be too small to publish.
 import ./ages { Band }
 import ./heaping
-import ./tallies { Row, Sex, Site }
+import ./tallies { Row, Sex, Site, divides_nobody }
 
 pub table Certainty | mark: Str | meaning: Str {
   counted           | ""        | "counted"
@@ -13,10 +13,27 @@ pub table Certainty | mark: Str | meaning: Str {
 // What's known of the ages of one sex: every site's rows, with guessed ages widened to five years.
 pub type Evidence { rows: List<Row> }
 
+pub spec fn Evidence.settles(self, span: Band) -> Bool { divides_nobody(span, @rows) }
+
+// True if no site's rows leave it open who's inside `span`.
+pub spec fn is_settled_at(span: Band, sites: [Site], sex: Sex) -> Bool {
+  every site in sites { heaping.is_settled_at(span, site.rows(sex)) }
+}
+
 pub fn Evidence.new(sites: [Site], sex: Sex) -> Evidence {
+  claim every span: Band { result.settles(span) == is_settled_at(span, sites, sex) }
+
   var rows = List<Row>()
-  for site in sites {
+  for at, site in sites {
+    invariant every span: Band {
+      divides_nobody(span, rows) == is_settled_at(span, sites[..at], sex)
+    }
+
     split = heaping.split_guesses(site.rows(sex))
+    prove every span: Band {
+      heaping.is_settled_at(span, site.rows(sex)) == split.is_settled_at(span)
+    }
+
     rows.extend(split.believed)
     rows.extend(split.guessed)
   }
@@ -27,6 +44,8 @@ pub fn Evidence.new(sites: [Site], sex: Sex) -> Evidence {
 // Grades the figure `people`, which is published for `band`. It's an estimate if it depends on how
 // a row was divided, so merging the bands that a row was divided among makes it exact again.
 pub fn Evidence.grade(self, band: Band, people: Size) -> Certainty {
+  claim (result is :counted) == @settles(band)
+
   if not @rows.any(row => is_divided_by(row, band)) { return :counted }
 
   certain = @rows.sum(row => if band.contains(row.ages) { row.people } else { 0 })

@@ -1,6 +1,6 @@
 // Measures how far a tally's ages pile up on those ending in 0 or 5, and finds the guessed ones.
 import ./ages { Band }
-import ./tallies { Row, reaching_into, recorded_in }
+import ./tallies { Row, divides_nobody, reaching_into, recorded_in }
 
 // A smaller sample says too little, and its index would say too much about individuals.
 pub const min_sample = 30
@@ -85,6 +85,16 @@ pub spec fn most_in(span: Band, rows: [Row]) -> Int {
 // row covers the five years around its round age.
 pub data Split { believed: List<Row>, guessed: List<Row> }
 
+pub spec fn Split.is_settled_at(self, span: Band) -> Bool {
+  divides_nobody(span, @believed) and divides_nobody(span, @guessed)
+}
+
+// True if neither a broad row nor a guessed age leaves it open who's inside `span`.
+pub spec fn is_settled_at(span: Band, rows: [Row]) -> Bool {
+  opaque
+  if split_guesses(rows) returns split { split.is_settled_at(span) }
+}
+
 pub fn split_guesses(rows: [Row]) -> Split {
   claim result.believed.sum(row => row.people) + result.guessed.sum(row => row.people)
     == rows.sum(row => row.people)
@@ -100,6 +110,15 @@ pub fn split_guesses(rows: [Row]) -> Split {
         <= most_in(span, rows)
   }
 
+  // Guesses only change a count if they reach across one of its ends.
+  claim every span: Band {
+    if result.is_settled_at(span) {
+      divides_nobody(span, rows)
+        and recorded_in(span, result.believed) + recorded_in(span, result.guessed)
+          == recorded_in(span, rows)
+    }
+  }
+
   is_heaped = measure(rows) is some(heaping) and heaping.is_detected()
   var believed = List<Row>(), guessed = List<Row>()
   for at, row in rows {
@@ -110,6 +129,14 @@ pub fn split_guesses(rows: [Row]) -> Split {
 
     invariant every span: Band {
       reaching_into(span, believed) + reaching_into(span, guessed) <= most_in(span, rows[..at])
+    }
+
+    invariant every span: Band {
+      if divides_nobody(span, believed) and divides_nobody(span, guessed) {
+        divides_nobody(span, rows[..at])
+          and recorded_in(span, believed) + recorded_in(span, guessed)
+            == recorded_in(span, rows[..at])
+      }
     }
 
     guesses = if is_heaped { guesses_in(row, rows) } else { 0 }

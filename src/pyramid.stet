@@ -2,7 +2,7 @@
 part proofs/pyramid
 
 import ./ages { Band, Bands }
-import ./certainty { Certainty, Evidence }
+import ./certainty { Certainty, Evidence, is_settled_at }
 import ./heaping { Heaping }
 import ./privacy { Cohort, Published, Threshold }
 import ./redistribution { is_run_of, placed_in }
@@ -17,6 +17,8 @@ pub type Pyramid {
   // The published bands follow on from each other, so each age is in exactly one.
   claim @published.cohorts[0].ages.first == 0
   claim @published.cohorts[@published.cohorts.size - 1].ages.last == ages.max_age
+  claim @female_grades.size == @published.cohorts.size
+    and @male_grades.size == @published.cohorts.size
 
 // How well a site's ages were recorded. A sex is none if its heaping couldn't be measured.
 pub data SiteQuality { name: Text, female: Heaping?, male: Heaping? }
@@ -59,6 +61,27 @@ pub fn build(sites: [Site], bands: Bands, threshold: Threshold) -> Pyramid? {
     }
   }
 
+  // A figure that isn't marked as estimated is exactly what the sites recorded for those ages.
+  claim if result is some(pyramid) {
+    every at, cohort in pyramid.published.cohorts {
+      every sex: Sex {
+        if pyramid.grade(at, sex) is :counted {
+          is_exact(cohort.people(sex), cohort.ages, sites, sex)
+        }
+      }
+    }
+  }
+
+  // A figure is marked just when a broad row or a guessed age reaches across one of its band's
+  // ends.
+  claim if result is some(pyramid) {
+    every at, cohort in pyramid.published.cohorts {
+      every sex: Sex {
+        (pyramid.grade(at, sex) is :counted) == is_settled_at(cohort.ages, sites, sex)
+      }
+    }
+  }
+
   female = common_counts(sites, :female, bands)
   male = common_counts(sites, :male, bands)
   var cohorts = List<Cohort>()
@@ -77,6 +100,7 @@ pub fn build(sites: [Site], bands: Bands, threshold: Threshold) -> Pyramid? {
   proof cohorts_match_counts(cohorts, bands, female, :female)
   proof cohorts_match_counts(cohorts, bands, male, :male)
   published = try privacy.publish(cohorts, threshold)
+  proof privacy.each_stands_alone(published.cohorts)
   Pyramid {
     published,
     sites: sites.map(site => quality_of(site)),
@@ -86,6 +110,11 @@ pub fn build(sites: [Site], bands: Bands, threshold: Threshold) -> Pyramid? {
 }
 
 fn grades(published: Published, sites: [Site], sex: Sex) -> List<Certainty> {
+  claim result.size == published.cohorts.size
+  claim every at, cohort in published.cohorts {
+    (result[at] is :counted) == is_settled_at(cohort.ages, sites, sex)
+  }
+
   evidence = Evidence(sites, sex)
   published.cohorts.map(cohort => evidence.grade(cohort.ages, cohort.people(sex)))
 }
@@ -110,11 +139,24 @@ spec fn most_in(span: Band, sites: [Site], sex: Sex) -> Int {
   sites.sum(site => heaping.most_in(span, site.rows(sex)))
 }
 
+// True if every row with people in it is wholly inside `span` or outside it, and those inside add
+// up to `people`.
+spec fn is_exact(people: Int, span: Band, sites: [Site], sex: Sex) -> Bool {
+  people == sites.sum(site => tallies.recorded_in(span, site.rows(sex)))
+    and every site in sites { tallies.divides_nobody(span, site.rows(sex)) }
+}
+
 fn common_counts(sites: [Site], sex: Sex, bands: Bands) -> List<Int> {
   claim result.size == bands.size and result.sum() == recorded(sites, sex)
   claim every span: Band {
     if is_run_of(span, bands) {
       fewest_in(span, sites, sex) <= placed_in(span, result, bands) <= most_in(span, sites, sex)
+    }
+  }
+
+  claim every span: Band {
+    if is_run_of(span, bands) and is_settled_at(span, sites, sex) {
+      is_exact(placed_in(span, result, bands), span, sites, sex)
     }
   }
 
@@ -126,6 +168,12 @@ fn common_counts(sites: [Site], sex: Sex, bands: Bands) -> List<Int> {
         fewest_in(span, sites[..at], sex)
           <= placed_in(span, counts, bands)
           <= most_in(span, sites[..at], sex)
+      }
+    }
+
+    invariant every span: Band {
+      if is_run_of(span, bands) and is_settled_at(span, sites[..at], sex) {
+        is_exact(placed_in(span, counts, bands), span, sites[..at], sex)
       }
     }
 

@@ -4,8 +4,8 @@ part proofs/redistribution
 import ./ages { Band, Bands }
 import ./apportion { apportion }
 import ./curve
-import ./heaping { fewest_in, most_in }
-import ./tallies { Row, reaching_into, recorded_in }
+import ./heaping { fewest_in, is_settled_at, most_in }
+import ./tallies { Row, divides_nobody, reaching_into, recorded_in }
 
 // True if `span` is made of whole bands.
 pub spec fn is_run_of(span: Band, bands: [Band]) -> Bool {
@@ -28,6 +28,13 @@ pub fn redistribute(rows: [Row], bands: Bands) -> List<Int> {
   claim every span: Band {
     if is_run_of(span, bands) {
       fewest_in(span, rows) <= placed_in(span, result, bands) <= most_in(span, rows)
+    }
+  }
+
+  // A count that needed no estimate is what the site recorded.
+  claim every span: Band {
+    if is_run_of(span, bands) and is_settled_at(span, rows) {
+      divides_nobody(span, rows) and placed_in(span, result, bands) == recorded_in(span, rows)
     }
   }
 
@@ -59,6 +66,9 @@ pub fn redistribute(rows: [Row], bands: Bands) -> List<Int> {
   }
 
   prove is_placing(counts, bands, split.believed + split.guessed)
+  prove every span: Band { is_settled_at(span, rows) == split.is_settled_at(span) }
+  proof nobody_else_reaches(split.believed)
+  proof nobody_else_reaches(split.guessed)
   counts
 }
 

@@ -20,6 +20,11 @@ pub spec fn reaching_into(span: Band, rows: [Row]) -> Int {
   rows.sum(row => if span.overlaps(row.ages) { row.people } else { 0 })
 }
 
+// True if nobody's row leaves it open whether they're inside `span`.
+pub spec fn divides_nobody(span: Band, rows: [Row]) -> Bool {
+  every row in rows { row.people == 0 or not span.divides(row.ages) }
+}
+
 // One site's rows for one sex. An age that's in no row has nobody.
 pub type Tally { pub readonly rows: List<Row> = [] }
   // No age is counted twice.

@@ -52,3 +52,9 @@ pub proof fn placings_add(before: [Int], more: [Int], after: [Int], bands: [Band
     placed_in(span, after, bands) == placed_in(span, before, bands) + placed_in(span, more, bands)
   }
 }
+
+proof fn nobody_else_reaches(rows: [Row]) {
+  claim every span: Band {
+    if divides_nobody(span, rows) { reaching_into(span, rows) == recorded_in(span, rows) }
+  }
+}
