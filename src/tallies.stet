@@ -82,13 +82,39 @@ pub data BadLine { line: Int, problem: Problem }
 
 // Everything that has been read so far, from any number of files.
 pub type Intake { sites_by_key: Map<Text, Site> = Map(), people: People = 0 }
+  claim @people == @sites_by_key.values().sum(site => site.people())
 
-pub fn Intake.new() -> Intake { Intake {} }
+spec fn Site.people(self) -> Int {
+  @female.rows.sum(row => row.people) + @male.rows.sum(row => row.people)
+}
+
+// The rows that have been read for one sex at the site whose name has this key.
+spec fn Intake.rows(self, key: Text, sex: Sex) -> [Row] {
+  if @sites_by_key.get(key) is some(site) { site.rows(sex) } else { [] }
+}
+
+pub fn Intake.new() -> Intake {
+  claim result.sites_by_key.is_empty()
+
+  Intake {}
+}
 
 // The sites in order of name, so that the order of the files makes no difference.
 pub fn Intake.sites(self) -> List<Site> {
-  @sites_by_key.keys().sorted().map(key => @sites_by_key[key])
+  // Each site is there once, with all its rows.
+  claim is_permutation(result, @sites_by_key.values())
+
+  spec keys = @sites_by_key.keys()
+  in_order = @sites_by_key.keys().sorted()
+  sites = in_order.map(key => @sites_by_key[key])
+  prove is_permutation(in_order, keys)
+  proof permutation_map(in_order, keys, key => @site_at(key))
+  prove identical(keys.map(key => @site_at(key)), @sites_by_key.values())
+  prove identical(in_order.map(key => @site_at(key)), sites)
+  sites
 }
+
+spec fn Intake.site_at(self, key: Text) -> Site { @sites_by_key.get(key) else Site { name: "" } }
 
 // Adds a file that has the columns site, sex, age and count.
 pub fn Intake.add_csv(edit self, text: Str) {
@@ -102,34 +128,59 @@ pub fn Intake.add_csv(edit self, text: Str) {
     while reader.next() {
       // Spreadsheets write an empty row as a line of separators.
       if reader.row.all(text_in_cell => text_in_cell.is_blank()) { continue }
-      @add_row(reader) catch problem { fail BadLine { line: reader.line, problem } }
+      @add(read_entry(reader.names, reader.row)) catch problem {
+        fail BadLine { line: reader.line, problem }
+      }
     }
   } catch csv.ParseError(e) {
     fail BadLine { line: e.line, problem: :bad_csv(e.kind) }
   }
 }
 
-fn Intake.add_row(edit self, reader: csv.Reader) {
-  name = cell(reader, "site")
-  key = unicode.name_key(name)
-  if key.is_empty() or name.chars.any(c => c.is_unsafe_to_print()) { fail Problem.no_site }
+// What one line of a file says. Sites whose names have the same `key` are one site.
+data Entry { name: Str, key: Text, sex: Sex, row: Row }
 
-  sex = read_sex(cell(reader, "sex")) else fail Problem.bad_sex
-  band = Band.read(cell(reader, "age")) else fail Problem.bad_age
-  people = read_people(cell(reader, "count")) else fail Problem.bad_count
-  total = People.of(@people + people) else fail Problem.too_many_people
+fn Intake.add(edit self, entry: Entry) {
+  // The row joins its own site's rows for its own sex, and no other rows change.
+  claim every key: Text {
+    every sex: Sex {
+      spec is_added = succeeds and key == entry.key and sex == entry.sex
+      @rows(key, sex) == (old self).rows(key, sex) + if is_added { [entry.row] } else { [] }
+    }
+  }
 
-  edit site = @sites_by_key.get_or_insert(key, Site { name })
-  match sex {
-    :female => site.female.add(Row { ages: band, people })
-    :male => site.male.add(Row { ages: band, people })
+  // It's only refused if it would count an age twice, or there would be too many people.
+  claim fails
+    == (old @people + entry.row.people > max_people
+      or (old self).rows(entry.key, entry.sex).any(other => other.ages.overlaps(entry.row.ages)))
+
+  total = People.of(@people + entry.row.people) else fail Problem.too_many_people
+  edit site = @sites_by_key.get_or_insert(entry.key, Site { name: entry.name })
+  match entry.sex {
+    :female => site.female.add(entry.row)
+    :male => site.male.add(entry.row)
   }
 
   @people = total
 }
 
-fn cell(reader: csv.Reader, column: Str) -> Str {
-  unicode.trim(reader.get(column) else panic("the header was checked"))
+fn read_entry(columns: [Text], cells: [Text]) -> Entry {
+  from cells
+
+  name = cell(columns, cells, "site")
+  key = unicode.name_key(name)
+  if key.is_empty() or name.chars.any(c => c.is_unsafe_to_print()) { fail Problem.no_site }
+
+  sex = read_sex(cell(columns, cells, "sex")) else fail Problem.bad_sex
+  band = Band.read(cell(columns, cells, "age")) else fail Problem.bad_age
+  people = read_people(cell(columns, cells, "count")) else fail Problem.bad_count
+  Entry { name, key, sex, row: Row { ages: band, people } }
+}
+
+fn cell(columns: [Text], cells: [Text], column: Str) -> Str {
+  from cells
+
+  unicode.trim(cells[columns.find(column) else panic("the header was checked")])
 }
 
 fn read_sex(text: Str) -> Sex? {

@@ -1,4 +1,5 @@
-import ./helpers { band, row }
+import random
+import ./helpers { band, random_camp, row }
 
 const header = "site,sex,age,count\n"
 
@@ -57,4 +58,76 @@ test "a site can't count an age twice for one sex" {
 test "a file that's given twice isn't counted twice" {
   file = header + "A,f,7,1\n"
   expect sites_in([file, file]) fails BadLine { line: 2, problem: :overlap(_, _) }
+}
+
+test "a column can't be given twice" {
+  second = each("count", " Count")
+  expect sites_in(["site,sex,age,count,{second}\nA,f,7,1,2\n"]) fails BadLine {
+    line: 1,
+    problem: :bad_csv(:duplicate_column),
+  }
+}
+
+test "a row with only some of its cells filled in is refused, and not skipped" {
+  expect problem_in(",,,7") == BadLine { line: 2, problem: :no_site }
+  expect problem_in("A,,,") == BadLine { line: 2, problem: :bad_sex }
+}
+
+test "names that differ in more than case and outer spaces are different sites" {
+  sites =
+    sites_in([header + "Gate 1,f,7,1\nGate1,f,7,1\nGate 10,f,7,1\nGâte 1,f,7,1\nGÂTE 1,m,7,1"])
+  expect sites.map(site => site.name) == ["Gate 1", "Gate 10", "Gate1", "Gâte 1"]
+}
+
+// One row's cells, spelled in any of the ways that are allowed.
+fn random_cells(edit rng: random.Rng, site: Site, sex: Sex, written: Row) -> List<Text> {
+  Band { first, last } = written.ages
+  age = if last == 130 and rng.below(2) == 0 {
+    "{first}+"
+  } else if first == last and rng.below(2) == 0 {
+    "{first}"
+  } else {
+    "{first}{["-", "–", " - "][rng.below(3)]}{last}"
+  }
+
+  name = [site.name, site.name.upper_ascii(), " {site.name}\u{a0}"][rng.below(3)]
+  sex_word = ["{sex.name}", sex.name.upper_ascii(), "{sex.name.first_bytes(1)}"][rng.below(3)]
+  [name, sex_word, age, "{written.people}", "a note"]
+}
+
+fn random_file(edit rng: random.Rng, lines: [List<Text>]) -> Text {
+  separator = [",", ";", "\t", "|"][rng.below(4)]
+  line_end = ["\n", "\r\n"][rng.below(2)]
+  var order: List<Int> = [0, 1, 2, 3, 4]
+  rng.shuffle(edit order)
+
+  columns = ["Site", "sex", "AGE", " count", "note"]
+  var file = order.map(at => columns[at]).join(separator)
+  for cells in lines {
+    if rng.below(20) == 0 { file.add(line_end + separator.repeat(4)) }
+    file.add(line_end + order.map(at => cells[at]).join(separator))
+  }
+
+  file + line_end.repeat(rng.below(3))
+}
+
+test "any camp reads back, however its rows are spelled and dealt out among files" (seed: u32) {
+  var rng = random.new(seed), lines = List<List<Text>>()
+  camp = random_camp(seed).filter(site => Sex.all.any(sex => not site.rows(sex).is_empty()))
+  for site in camp {
+    for sex in Sex.all {
+      for written in site.rows(sex) { lines.push(random_cells(edit rng, site, sex, written)) }
+    }
+  }
+
+  rng.shuffle(edit lines)
+  cut = rng.below(lines.size + 1)
+  sites = sites_in([random_file(edit rng, lines[..cut]), random_file(edit rng, lines[cut..])])
+  expect sites.map(site => site.name.lower_ascii()) == camp.map(site => site.name.lower_ascii())
+  for at, site in sites {
+    for sex in Sex.all {
+      expect site.rows(sex).sorted_by(r => r.ages.first)
+        == camp[at].rows(sex).sorted_by(r => r.ages.first)
+    }
+  }
 }
