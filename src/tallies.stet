@@ -1,4 +1,6 @@
 // The intake sites' tallies, and how they're read from CSV.
+part proofs/tallies
+
 import csv
 import unicode
 import ./ages { Band }
@@ -114,31 +116,81 @@ pub fn Intake.sites(self) -> List<Site> {
   sites
 }
 
-spec fn Intake.site_at(self, key: Text) -> Site { @sites_by_key.get(key) else Site { name: "" } }
-
 // Adds a file that has the columns site, sex, age and count.
 pub fn Intake.add_csv(edit self, text: Str) {
-  {
-    var reader = csv.named_reader(text, csv.guess_separator(text))
-    reader.rename_columns(name => name.trim().lower_ascii())
-    for name in ["site", "sex", "age", "count"] {
-      if not reader.names.has(name) { fail BadLine { line: 1, problem: :missing_column(name) } }
+  // No line after the header is dropped or read twice, and the rows from other files are kept.
+  claim if succeeds {
+    any file: File {
+      is_reading_of(text, file) and has_added(old self, self, file.lines)
     }
+  }
 
+  {
+    var reader = read_header(text)
+    spec header = Header { columns: reader.names }
+    spec separator = reader.separator_byte()
+    spec table = csv.table_of(reader.remaining(), separator)
+    spec var lines = List<Line>()
     while reader.next() {
-      // Spreadsheets write an empty row as a line of separators.
-      if reader.row.all(text_in_cell => text_in_cell.is_blank()) { continue }
-      @add(read_entry(reader.names, reader.row)) catch problem {
+      invariant reader.names == header.columns
+      invariant reader.separator_byte() == separator and not reader.is_exact()
+      invariant lines.size <= table.size
+        and csv.table_of(reader.remaining(), separator) == table[lines.size..]
+      invariant csv.has_same_cells(lines.map(line => line.cells), table[..lines.size])
+      invariant every line in lines { is_read_from(header, line) }
+      invariant has_added(old self, self, lines)
+
+      spec before = self
+      entry = read_line(reader.names, reader.row) catch problem {
         fail BadLine { line: reader.line, problem }
       }
+
+      if entry is some(found) {
+        @add(found) catch problem { fail BadLine { line: reader.line, problem } }
+      }
+
+      spec line = Line { cells: reader.row, entry }
+      prove is_read_from(header, line)
+      prove has_added(before, self, [line])
+      proof additions_join(old self, before, self, lines, line)
+      spec lines = lines + [line]
     }
+
+    spec file = File { header, lines }
+    prove is_reading_of(text, file)
+    prove has_added(old self, self, file.lines)
   } catch csv.ParseError(e) {
     fail BadLine { line: e.line, problem: :bad_csv(e.kind) }
   }
 }
 
+// Returns a reader for the lines after the header.
+fn read_header(text: Str) -> csv.Reader {
+  claim if succeeds {
+    spec separator = csv.guess_separator(text)
+    spec table = csv.table_of(csv.without_bom(text, true), separator)
+    result.separator_byte() == separator
+      and not result.is_exact()
+      and table.size > 0
+      and csv.table_of(result.remaining(), separator) == table[1..]
+  }
+
+  var reader = csv.named_reader(text, csv.guess_separator(text))
+  proof csv.table_splits_at_first_record(
+    reader.names,
+    csv.without_bom(text, true),
+    reader.separator_byte(),
+  )
+  reader.rename_columns(name => name.trim().lower_ascii())
+  for name in ["site", "sex", "age", "count"] {
+    if not reader.names.has(name) { fail BadLine { line: 1, problem: :missing_column(name) } }
+  }
+
+  reader
+}
+
 // What one line of a file says. Sites whose names have the same `key` are one site.
-data Entry { name: Str, key: Text, sex: Sex, row: Row }
+data Entry { name: Text, key: Text, sex: Sex, row: Row }
 
 fn Intake.add(edit self, entry: Entry) {
   // The row joins its own site's rows for its own sex, and no other rows change.
@@ -164,8 +216,14 @@ fn Intake.add(edit self, entry: Entry) {
   @people = total
 }
 
-fn read_entry(columns: [Text], cells: [Text]) -> Entry {
-  from cells
+// Returns none for a line of separators, which is how spreadsheets write an empty row.
+fn read_line(columns: [Text], cells: [Text]) -> Entry? {
+  // No other line is skipped.
+  claim if succeeds {
+    (result is none) == every text in cells { text.is_blank() }
+  }
+
+  if cells.all(text => text.is_blank()) { return none }
 
   name = cell(columns, cells, "site")
   key = unicode.name_key(name)
@@ -192,3 +250,35 @@ fn read_sex(text: Str) -> Sex? {
 }
 
 fn read_people(text: Str) -> People? { People.of(try text.parse_digits(10)) }
+
+// A file as it was read, for the claim on `add_csv`.
+spec data File { header: Header, lines: List<Line> }
+data Header { columns: List<Text> }
+data Line { cells: List<Text>, entry: Entry? }
+
+// True if `file` has just the lines that the CSV format finds after the header of `text`.
+spec fn is_reading_of(text: Str, file: File) -> Bool {
+  table = csv.table_of(csv.without_bom(text, true), csv.guess_separator(text))
+  table.size > 0
+    and csv.has_same_cells(file.lines.map(line => line.cells), table[1..])
+    and every line in file.lines { is_read_from(file.header, line) }
+}
+
+spec fn is_read_from(header: Header, line: Line) -> Bool {
+  opaque
+  read_line(header.columns, line.cells) returns entry and entry == line.entry
+}
+
+// True if `after` is `before` with just the rows of `lines` added, each to its own site and sex.
+spec fn has_added(before: Intake, after: Intake, lines: [Line]) -> Bool {
+  every key: Text {
+    every sex: Sex {
+      after.rows(key, sex)
+        == before.rows(key, sex) + lines.flat_map(line => row_for(key, sex, line))
+    }
+  }
+}
+
+spec fn row_for(key: Text, sex: Sex, line: Line) -> [Row] {
+  if line.entry is some(entry) and entry.key == key and entry.sex == sex { [entry.row] } else { [] }
+}
