@@ -1,6 +1,8 @@
+import random
 import ./helpers { Scheme, SmallThreshold, bands, random_camp, row, site }
+import ./report
 import ./picture { Picture, Rect, Words }
-import ./tallies { Row }
+import ./tallies { Row, Site }
 
 fn drawn(female: [Row], male: [Row], title: Str = "Camp") -> Text {
   built =
@@ -40,6 +42,58 @@ test "estimated bars are striped, and their figures are marked" {
 test "the picture says nothing about the counts inside a merged band" {
   expect drawn([row("0-4", 9), row("5", 1), row("12", 6)], [row("0-4", 9), row("104", 5)])
     == drawn([row("0-4", 9), row("5", 4), row("19", 3)], [row("0-4", 9), row("6", 2), row("16", 3)])
+}
+
+test "the picture doesn't say how many are estimated, or how many are behind an index" {
+  // Both have 78 females aged 5+ and an index of 400. Of those 78, 10 or 20 are estimated, and the
+  // index is measured on 50 or 55.
+  male = [row("0-4", 9), row("70", 5)]
+  one = drawn([row("0-9", 20), row("30", 40), row("31", 10), row("70", 18)], male)
+  other = drawn([row("0-14", 30), row("30", 44), row("31", 11), row("91", 3)], male)
+  expect one == other
+  expect [">5+<", ">**10<", ">*78<", ">400 very rough, smoothed<"].all(text => one.contains(text))
+}
+
+// Moves people from just below each round age to just above it, wherever both are in one published
+// band. That crosses the line between two five-year bands, and changes neither heaping nor any
+// slope.
+fn shifted(edit rng: random.Rng, rows: [Row], built: Pyramid) -> List<Row> {
+  var moved = copy rows
+  if not rows.all(r => r.ages.is_single_year()) { return moved }
+
+  for round in 5..=125 by 5 {
+    if not built.published.cohorts.any(c => c.ages.has(round - 2) and c.ages.has(round + 2)) {
+      continue
+    }
+
+    from = rows.find_where(r => r.ages.first == round - 1) else continue
+    to = rows.find_where(r => r.ages.first == round + 2) else continue
+    people = rng.below(rows[from].people + 1)
+    moved[from].people -= people
+    moved[to].people += people
+  }
+
+  moved
+}
+
+test "moving people inside any camp's merged bands changes neither the picture nor the table" (
+  seed: u32,
+  threshold: SmallThreshold,
+) {
+  var rng = random.new(seed), other_camp = List<Site>()
+  camp = random_camp(seed)
+  five_years = bands(Scheme.five_year.starts)
+  one = pyramid.build(camp, five_years, threshold) else return
+  for each_site in camp {
+    female = shifted(edit rng, each_site.rows(:female), one)
+    other_camp.push(site(female, shifted(edit rng, each_site.rows(:male), one), each_site.name))
+  }
+
+  // Moving people up can give the oldest ages enough for a band of their own, which is no secret.
+  other = pyramid.build(other_camp, five_years, threshold) else panic("it has the same totals")
+  if other.published.cohorts.size > one.published.cohorts.size { return }
+  expect render(one, "Camp") == render(other, "Camp")
+  expect report.render(one) == report.render(other)
 }
 
 test "the title can't inject markup" {

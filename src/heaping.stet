@@ -51,10 +51,19 @@ pub fn Heaping.is_detected(self) -> Bool {
   @index() >= 110 and excess * excess >= i128(16 * @people)
 }
 
-pub fn describe(measured: Heaping?) -> Text {
-  heaping = measured else return "not measured"
-  action = if heaping.is_detected() { ", smoothed" } else { "" }
-  "{heaping.index()} {quality(heaping.index())}{action}"
+// All that's published of a tally's heaping. The counts behind the index are a site's own, and may
+// be too small to publish.
+pub data Finding { index: Int, is_smoothed: Bool }
+
+pub fn find(rows: [Row]) -> Finding? {
+  heaping = try measure(rows)
+  Finding { index: heaping.index(), is_smoothed: heaping.is_detected() }
+}
+
+pub fn describe(measured: Finding?) -> Text {
+  finding = measured else return "not measured"
+  action = if finding.is_smoothed { ", smoothed" } else { "" }
+  "{finding.index} {quality(finding.index)}{action}"
 }
 
 // How many years a row's people may be from the ages that it gives.

@@ -3,7 +3,7 @@ part proofs/pyramid
 
 import ./ages { Band, Bands }
 import ./certainty { Certainty, Evidence, is_settled_at }
-import ./heaping { Heaping }
+import ./heaping { Finding }
 import ./privacy { Cohort, Published, Threshold }
 import ./redistribution { is_run_of, placed_in }
 import ./tallies { Sex, Site }
@@ -21,9 +21,9 @@ pub type Pyramid {
     and @male_grades.size == @published.cohorts.size
 
 // How well a site's ages were recorded. A sex is none if its heaping couldn't be measured.
-pub data SiteQuality { name: Text, female: Heaping?, male: Heaping? }
+pub data SiteQuality { name: Text, female: Finding?, male: Finding? }
 
-pub fn SiteQuality.heaping(self, sex: Sex) -> Heaping? {
+pub fn SiteQuality.heaping(self, sex: Sex) -> Finding? {
   match sex {
     :female => @female
     :male => @male
@@ -122,8 +122,8 @@ fn grades(published: Published, sites: [Site], sex: Sex) -> List<Certainty> {
 fn quality_of(site: Site) -> SiteQuality {
   SiteQuality {
     name: site.name,
-    female: heaping.measure(site.rows(:female)),
-    male: heaping.measure(site.rows(:male)),
+    female: heaping.find(site.rows(:female)),
+    male: heaping.find(site.rows(:male)),
   }
 }
 
@@ -204,4 +204,48 @@ pub fn Pyramid.grade(self, at: Size, sex: Sex) -> Certainty {
 // That count as it's shown, with its mark if it's an estimate.
 pub fn Pyramid.figure(self, at: Size, sex: Sex) -> Text {
   "{@grade(at, sex).mark}{@published.cohorts[at].people(sex).with_commas()}"
+}
+
+// The chart and the table are made from a Pyramid, and it holds nothing that isn't meant to be
+// shown. So two camps that agree on all of these can't be told apart, whatever is inside their
+// merged bands.
+// A new field breaks this proof: before you list it here, make sure that it's safe to publish.
+pub proof fn holds_only_what_is_shown(one: Pyramid, other: Pyramid) {
+  spec cohorts = one.published.cohorts
+
+  require one.published.threshold == other.published.threshold
+  require cohorts.size == other.published.cohorts.size and one.sites.size == other.sites.size
+  require every at, cohort in cohorts {
+    spec twin = other.published.cohorts[at]
+    cohort.ages == twin.ages and cohort.top() == twin.top() and every sex: Sex {
+      cohort.people(sex) == twin.people(sex) and one.grade(at, sex) == other.grade(at, sex)
+    }
+  }
+
+  require every at, site in one.sites {
+    spec twin = other.sites[at]
+    site.name == twin.name and every sex: Sex {
+      site.heaping(sex)?.index == twin.heaping(sex)?.index
+        and site.heaping(sex)?.is_smoothed == twin.heaping(sex)?.is_smoothed
+    }
+  }
+
+  claim identical(one, other)
+
+  prove every at in 0..cohorts.size {
+    cohorts[at].people(:female) == other.published.cohorts[at].people(:female)
+      and cohorts[at].people(:male) == other.published.cohorts[at].people(:male)
+      and one.grade(at, :female) == other.grade(at, :female)
+      and one.grade(at, :male) == other.grade(at, :male)
+  }
+
+  prove every at, site in one.sites {
+    site.heaping(:female) == other.sites[at].heaping(:female)
+      and site.heaping(:male) == other.sites[at].heaping(:male)
+  }
+
+  prove identical(one.sites, other.sites)
+  prove identical(one.published.cohorts, other.published.cohorts)
+  prove identical(one.female_grades, other.female_grades)
+    and identical(one.male_grades, other.male_grades)
 }
