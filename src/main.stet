@@ -31,6 +31,11 @@ const five_year_bands = "0,5,10,15,20,25,30,35,40,45,50,55,60,65,70,75,80"
 type Failure = bad_input(Text) | bad_option(Text) | withheld
 
 fn read_tallies(files: [cli.File]) -> Intake {
+  // There's one reading for each file, and a bad file is never passed over.
+  claim if succeeds {
+    add_file.calls.size == max(files.size, 1) and Intake.add_csv never failed
+  }
+
   var intake = Intake.new()
   if files.is_empty() { add_file(edit intake, "standard input", io.read_stdin()) }
   for file in files {
@@ -57,6 +62,18 @@ fn refuse_to_overwrite_input(options: Options) {
 }
 
 fn run(options: Options) {
+  // The chart is built from the sites that were read, with the threshold that was asked for.
+  claim before pyramid.build(given, _, threshold) {
+    threshold == options.threshold and last Intake.sites returned found and identical(found, given)
+  }
+
+  // Nothing is printed or saved for a withheld chart or a refused input, and there's no other way
+  // out.
+  claim before io.save_or_print(_, _) { last pyramid.build returned some(_) }
+  claim never uses files except [files.read, io.save_or_print]
+  claim never uses Stdout except [io.save_or_print]
+  claim never uses Log
+
   bands = ages.read_bands(options.bands else five_year_bands)
     else fail Failure.bad_option("--bands needs ages that rise from 0, such as 0,5,12,18,60")
   refuse_to_overwrite_input(options)
