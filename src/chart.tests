@@ -163,6 +163,7 @@ test "any camp's picture reads as its figures" (
   built = pyramid.build(random_camp(seed), bands(scheme.starts), threshold) else return
   picture = Picture.read(render(built, "Camp"))
   for sex in Sex.all { check_side(picture, built, sex) }
+  expect picture.is_within_its_page()
 
   cohorts = built.published.cohorts
   people = cohorts.sum(cohort => cohort.female + cohort.male)
@@ -191,6 +192,26 @@ test "the axis gives people per year, on both sides" {
 test "the more of a figure is estimated, the more of its bar is pale" {
   picture = Picture.read(drawn([row("1", 9)], [row("1", 9)]))
   side = each(Side.all)
-  stripes = Certainty.all.map(grade => picture.stripe_width("{side.name}-{grade.name}"))
-  expect 0 == stripes[0] < stripes[1] < stripes[2]
+  stripes = Certainty.all.map(grade => picture.striped_share("{side.name}-{grade.name}"))
+  expect stripes[0] == 0 and 0 < stripes[1] < 0.5 and 0.5 < stripes[2] < 1
+}
+
+test "the picture has these words and no others" {
+  svg = drawn([row("0-9", 20), row("30", 40), row("31", 10)], [row("0-4", 9), row("70", 5)], "East")
+  expect Picture.read(svg).words.map(words => words.text.replace("&#39;", "'")).join("|")
+    == [
+      "East|84 people from 1 intake site|Age|Male 14|Female 70",
+      "0|0.5|1|1.5|2|0|0.5|1|1.5|2",
+      "5+|5|*60",
+      "0–4|9|**10",
+      "People per year of age|counted|* partly estimated|** mostly estimated",
+      "Reading this chart",
+      "Each figure is a number of people, and so is its bar's area. The band 5+ is drawn up to age 90.",
+      "Estimates come from dividing a site's broader bands, or from smoothing guessed ages.",
+      "For privacy, a band is merged with its neighbors if either sex has fewer than 5.",
+      "Ages guessed to round numbers|Male|Female",
+      "Gate|not measured|400 very rough, smoothed",
+      "This is Whipple's index: 100 if ages ending in 0 or 5 aren't favored, and 500 if no others are given.",
+      "Measuring it takes 30 people aged 23 to 62, recorded in single years.",
+    ].join("|")
 }

@@ -86,6 +86,36 @@ test "a withheld chart prints and saves nothing" with scenarios {
   })
 }
 
+test "a withheld chart or a refused input leaves the saved file as it was" with scenarios {
+  with_tool(() => {
+    write_file("out", "last month's")
+    expect run_command("north -k 13 -o out").exit_code == 3
+    expect run_command("north west -o out").exit_code == 1
+    expect run_command("north south north -o out")
+      == refusal(1, "north: line 2: age 0 overlaps age 0, which this site already has for this sex")
+    expect read_file("out") == "last month's"
+  })
+}
+
+test "unless asked otherwise, the threshold is 5 and the bands are every five years to 80+"
+    with scenarios {
+  with_tool(() => {
+    expect run_command("", input: "site,sex,age,count\nA,f,1,5\nA,m,1,5").exit_code == 0
+    expect run_command("", input: "site,sex,age,count\nA,f,1,5\nA,m,1,4").exit_code == 3
+
+    table = run_command("--text", input: "site,sex,age,count\nA,f,0+,9000\nA,m,0+,9000").stdout
+    expect table.lines()[1..19].map(line => line.cut(' ').0).join(" ")
+      == "0–4 5–9 10–14 15–19 20–24 25–29 30–34 35–39 40–44 45–49 50–54 55–59 60–64 65–69 70–74 75–79 80+ All"
+  })
+}
+
+test "the chart has the title that was asked for" with scenarios {
+  with_tool(() => {
+    expect run_command("north --title March").stdout.count(">March<") == 2
+    expect run_command("north").stdout.count(">Population by age and sex<") == 2
+  })
+}
+
 test "bad input is named, and exits with 1" with scenarios {
   with_tool(() => {
     expect run_command("west") == refusal(1, "west: no such file or folder")

@@ -79,11 +79,25 @@ pub fn Picture.key_for(self, bar: Rect) -> Text {
   @words_level_with(sample).filter(words => words.x > sample.x)[0].text
 }
 
-// The width of the stripe that a pattern draws over its color.
-pub fn Picture.stripe_width(self, pattern_id: Str) -> F64 {
+// The share of a pattern that's covered by a stripe of another color.
+pub fn Picture.striped_share(self, pattern_id: Str) -> F64 {
   [tag] = @tags.filter(tag => tag.starts_with("<pattern id=\"{pattern_id}\""))
     else panic("a pattern is defined once")
-  number(after(tag, "/>"), "width")
+  stripe = after(tag, "/>")
+  if attribute(stripe, "fill") == attribute(tag, "fill") { return 0 }
+  number(stripe, "width") / number(tag, "width")
+}
+
+pub fn Picture.is_within_its_page(self) -> Bool {
+  (width, height) = (number(@tags[0], "width"), number(@tags[0], "height"))
+  attribute(@tags[0], "viewBox") == "0 0 {width} {height}"
+    and @words.all(words => 0 < words.x < width and 0 < words.y < height)
+    and @rects.all(
+      rect => 0 < rect.x
+        and rect.x + rect.width < width
+        and 0 < rect.y
+        and rect.y + rect.height < height
+    )
 }
 
 // The words that are level with `row` and under `column`.
