@@ -1,4 +1,4 @@
-import ./helpers { row, single_year_rows }
+import ./helpers { random_camp, row, single_year_rows }
 
 fn index_of(rows: [Row]) -> Int? { measure(rows).map(heaping => heaping.index()) }
 
@@ -62,4 +62,67 @@ test "infants, dips, and round ages in or next to a broad row are believed" {
     row("130", 9),
   ]
   expect split_guesses(rows).guessed == [row("28-32", 500)]
+}
+
+test quality {
+  104 => "highly accurate"
+  105 => "fairly accurate"
+  109 => "fairly accurate"
+  110 => "approximate"
+  124 => "approximate"
+  125 => "rough"
+  174 => "rough"
+  175 => "very rough"
+}
+
+test "a high index that chance could explain isn't reported as smoothed" {
+  expect describe(find([row("30", 27), row("31", 73)])) == "135 rough"
+  expect describe(find([row("30", 28), row("31", 72)])) == "140 rough, smoothed"
+}
+
+// The people of each single year of age, or none where a broad row covers it.
+fn by_age(rows: [Row]) -> List<Int?> {
+  var people: List<Int?> = List.filled(131, some(0))
+  for each_row in rows {
+    Band { first, last } = each_row.ages
+    for age in first..=last {
+      people[age] = if first == last { each_row.people } else { none }
+    }
+  }
+
+  people
+}
+
+// For each round age with no broad row within two years: the age, its people and its neighbors'.
+fn round_ages(rows: [Row]) -> List<(Int, Int, Int)> {
+  people = by_age(rows)
+  var found = List<(Int, Int, Int)>()
+  for age in 5..=125 by 5 {
+    if people[age - 2..=age + 2] is [some(a), some(b), some(own), some(c), some(d)] {
+      found.push((age, own, a + b + c + d))
+    }
+  }
+
+  found
+}
+
+test "any tally's index and guesses are those of a plain count by age" (seed: u32) {
+  for rows in random_camp(seed).flat_map(site => [copy site.female.rows, copy site.male.rows]) {
+    adults = round_ages(rows).filter(((age, _, _)) => 25 <= age <= 60)
+    round = F64(adults.sum(((_, own, _)) => own))
+    all = round + F64(adults.sum(((_, _, neighbors)) => neighbors))
+    index = (500 * round / all).round()
+    is_smoothed = all >= 30 and index >= 110 and 5 * round - all >= 2 * (4 * all).sqrt()
+    expect find(rows).map(finding => (F64(finding.index), finding.is_smoothed))
+      == if all >= 30 { some((index, is_smoothed)) } else { none }
+
+    // A round age keeps at least its neighbors' average.
+    var guessed = List<Row>()
+    for (age, own, neighbors) in round_ages(rows) {
+      excess = (4 * own - neighbors) / 4
+      if is_smoothed and excess > 0 { guessed.push(row("{age - 2}-{age + 2}", excess)) }
+    }
+
+    expect split_guesses(rows).guessed.sorted_by(r => r.ages.first) == guessed
+  }
 }

@@ -5,16 +5,22 @@ import ./tallies { Row }
 fn check_figure(rows: [Row], band: Band, people: Int, grade: Certainty) {
   inside = rows.filter(row => band.first <= row.ages.first and row.ages.last <= band.last)
   if grade is :counted { expect people == inside.sum(row => row.people) }
+  if grade is :partly_estimated { expect 2 * inside.sum(row => row.people) >= people }
 
-  var possible = 0
+  var possible = 0, certain = 0
   for row in rows {
     reach = if row.ages.first == row.ages.last and row.ages.first % 5 == 0 { 2 } else { 0 }
     if row.ages.first - reach <= band.last and band.first <= row.ages.last + reach {
       possible += row.people
     }
+
+    if band.first <= row.ages.first - reach and row.ages.last + reach <= band.last {
+      certain += row.people
+    }
   }
 
-  expect people <= possible
+  expect certain <= people <= possible
+  if grade is :mostly_estimated { expect 2 * certain < people }
 }
 
 test "any camp's chart keeps the rules" (seed: u32, scheme: Scheme, threshold: SmallThreshold) {

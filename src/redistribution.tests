@@ -21,6 +21,20 @@ test "an open row fades out by 90, and so does a closed one that gets that far" 
   expect redistribute([row(ages, 900)], bands("0,60,70,80,90")) == [0, 500, 300, 100, 0]
 }
 
+test "a closed row that stops short of 89 doesn't fade" {
+  expect redistribute([row("60-88", 290)], bands("0,60,70,80")) == [0, 100, 100, 90]
+}
+
+test "a handful of people fade out too" {
+  expect redistribute([row("60+", 4)], bands("0,60,75")) == [0, 3, 1]
+}
+
+test "a row slopes toward an open neighbor as if that ended at 90" {
+  // The line falls from 100 a year at 55 to 25 a year at 75, so the halves weigh 500 and 453.
+  expect redistribute([row("50-59", 1000), row("60+", 750)], bands("0,50,55,60"))
+    == [0, 525, 475, 750]
+}
+
 test "an open row that starts late fades out over ten years" {
   expect redistribute([row("85+", 100)], bands("0,85,90,95")) == [0, 75, 25, 0]
   expect redistribute([row("129+", 5)], bands("0,129,130")) == [0, 3, 2]
