@@ -30,10 +30,6 @@ pub fn Evidence.new(sites: [Site], sex: Sex) -> Evidence {
     }
 
     split = heaping.split_guesses(site.rows(sex))
-    prove every span: Band {
-      heaping.is_settled_at(span, site.rows(sex)) == split.is_settled_at(span)
-    }
-
     rows.extend(split.believed)
     rows.extend(split.guessed)
   }

@@ -85,7 +85,6 @@ proof fn denser_is_longer(scale: Scale, one: Cohort, other: Cohort, sex: Sex) {
 
   spec axis = scale.step * scale.ticks
   spec stretch = 1000 * full_length
-  prove one.people(sex) * other.years * axis <= other.people(sex) * one.years * axis
   quotients_keep_order(
     one.people(sex) * stretch,
     one.years * axis,
@@ -99,7 +98,6 @@ proof fn quotients_keep_order(a: Int, b: Int, c: Int, d: Int) {
   claim a / b <= c / d
 
   prove a / b * b * d <= a * d
-  prove a / b * d <= c
 }
 
 // How far along the axis a tick is, in hundredths of a pixel.

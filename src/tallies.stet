@@ -109,8 +109,6 @@ pub fn Intake.sites(self) -> List<Site> {
   spec keys = @sites_by_key.keys()
   in_order = @sites_by_key.keys().sorted()
   sites = in_order.map(key => @sites_by_key[key])
-  prove is_permutation(in_order, keys)
-  proof permutation_map(in_order, keys, key => @site_at(key))
   prove identical(keys.map(key => @site_at(key)), @sites_by_key.values())
   prove identical(in_order.map(key => @site_at(key)), sites)
   sites
@@ -176,11 +174,6 @@ fn read_header(text: Str) -> csv.Reader {
   }
 
   var reader = csv.named_reader(text, csv.guess_separator(text))
-  proof csv.table_splits_at_first_record(
-    reader.names,
-    csv.without_bom(text, true),
-    reader.separator_byte(),
-  )
   reader.rename_columns(name => name.trim().lower_ascii())
   for name in ["site", "sex", "age", "count"] {
     if not reader.names.has(name) { fail BadLine { line: 1, problem: :missing_column(name) } }

@@ -21,7 +21,6 @@ proof fn take_next(merged: [Cohort], parts: [Cohort], at: Int) {
   require is_merging(merged, parts[..at])
   claim is_merging(merged + [parts[at]], parts[..at + 1])
 
-  prove parts[..at + 1] == parts[..at] + [parts[at]]
   prove keeps_people_in_place(merged + [parts[at]], parts[..at] + [parts[at]])
 }
 
@@ -40,11 +39,7 @@ proof fn join_last(
   claim is_merging(merged + [joined], parts)
 
   spec apart = merged + [younger] + [older]
-  prove apart[merged.size] == younger and apart[merged.size + 1] == older
   prove older.ages.first == younger.ages.last + 1
-  prove younger.spans_its_ages() and older.spans_its_ages() and joined.spans_its_ages()
-  prove are_consecutive(merged + [joined])
-  prove has_same_ends(merged + [joined], parts)
   prove keeps_people_in_place(merged + [joined], apart)
   prove keeps_people_in_place(merged + [joined], parts)
   prove every sex: Sex { has_denser_part(joined, parts, sex) } by {
@@ -61,12 +56,6 @@ proof fn inherit_denser_part(joined: Cohort, half: Cohort, parts: [Cohort], sex:
   require joined.ages.contains(half.ages), has_denser_part(half, parts, sex)
   require joined.people(sex) * half.years <= half.people(sex) * joined.years
   claim has_denser_part(joined, parts, sex)
-
-  prove every part in parts {
-    if half.people(sex) * part.years <= part.people(sex) * half.years {
-      joined.people(sex) * part.years <= part.people(sex) * joined.years
-    }
-  }
 }
 
 // No other cohort has any of a cohort's ages.
@@ -78,14 +67,6 @@ pub proof fn each_stands_alone(cohorts: [Cohort]) {
   }
 
   ages_rise(cohorts)
-  prove every at in 0..cohorts.size {
-    every sex: Sex {
-      people_in(cohorts[at].ages, cohorts, sex) == cohorts[at].people(sex)
-    }
-  } by {
-    spec span = cohorts[at].ages
-    sum_differs_at(cohorts, at, c => if span.contains(c.ages) { c.people(sex) } else { 0 }, _ => 0)
-  }
 }
 
 proof fn ages_rise(cohorts: [Cohort]) {

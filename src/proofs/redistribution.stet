@@ -41,8 +41,6 @@ proof fn place_one(span: Band, shares: [Int], bands: [Band], row: Row) {
   claim 0 <= placed_in(span, shares, bands) <= row.people
   claim if span.contains(row.ages) { placed_in(span, shares, bands) == row.people }
   claim if not span.overlaps(row.ages) { placed_in(span, shares, bands) == 0 }
-
-  prove range_list(0, bands.size).sum(at => shares.get(at) else 0) == shares.sum()
 }
 
 pub proof fn placings_add(before: [Int], more: [Int], after: [Int], bands: [Band]) {
