@@ -2,6 +2,10 @@
 
 ## Open questions
 
+- **Should the threshold cover a heaping index?** An index is published once it rests on 30 people,
+  whatever the threshold. If the chart shows that a site has just 30 women, an index of 17 says that
+  exactly one of them gave a round age. Publishing only the grade, such as "rough", would hide that,
+  and lose the measurement.
 - **Is zero a count that's too small to publish?** The spec says that no published count falls below
   the threshold, so zero is merged away too: an empty band tells a reader who isn't in the camp. As a
   result, a population of only one sex never gets a chart.
@@ -20,6 +24,9 @@
 5. A figure that isn't marked as estimated is exactly what the sites recorded for those ages.
 6. Nobody is moved to an age that their row rules out, except by two years from a guessed round age.
 7. Nobody is counted twice because a site's rows overlap.
+8. Each age is in exactly one published band, and a bar's label, figure and axis are its own.
+9. The output says nothing about the counts inside a merged band, beyond what the bands' ends, the
+   marks and the heaping table imply.
 
 ## Other rules
 

@@ -42,21 +42,28 @@ the chart is withheld.
    if at most half of it is estimated, and `**` if more is.
 
 The threshold protects one chart. Comparing two charts of the same people, such as ones with
-different `--bands`, can reveal a smaller count, so publish only one.
+different `--bands`, can reveal a smaller count, so publish only one. Nor does it cover the heaping
+indexes: in a small camp, one can reveal how many people gave a round age.
 
 ## What's proved, and what's tested
 
-Proved, for any tallies once they've been read:
+Each proof covers every input on which the program doesn't panic.
 
-- Smoothing and redistribution keep each site's total for each sex, in whole people, and the
-  published counts add up to the recorded total for each sex.
-- No band's count is below the threshold, and the chart is withheld exactly when a sex's total is.
-- The length that's worked out for a bar, times its years, is proportional to its people, to a
-  hundredth of a pixel of length. On one scale, two merged bands get a bar that's no longer than the
-  longer of their two.
-- No two rows that are accepted for one site and sex overlap.
+| Proved | Where the proof stops |
+|-|-|
+| Each line after a file's header is blank, or gives one row to its own site and sex, or gets the input refused. No two rows for one site and sex overlap. | Guessing the separator, finding the columns, reading a cell's text and matching site names are only tested. So is that each named file is read, and that a valid one is accepted. |
+| Smoothing and redistribution keep each site's total for each sex, in whole people. The published counts add up to the recorded total for each sex. | |
+| No band's count is below the threshold. The chart is withheld exactly when a sex's total is, and then nothing is written to standard output or saved. | That merging keeps as many bands as it can is only tested. |
+| The published bands cover each age once. Each has the people of the common bands that were merged into it, and its bars span its years. | Reading `--bands` is only tested, and its result is checked at run time. |
+| A band, or a run of bands, has everyone whose row puts them there and nobody whose row rules it out, give or take two years from a round age. No age is doubted unless heaping was detected. | The index, when it counts as detected, how many ages count as guessed, and the slope that divides a broad row are only tested. |
+| A figure that's graded as counted is exactly what the sites recorded for those ages. It's graded as an estimate just when a broad row or a guessed age reaches across an end of its band. | The choice between `*` and `**` is only tested. |
+| A bar's length times its years is proportional to its people, to a hundredth of a pixel of length. It fits on the axis, and ends at the right place among the ticks. On one scale, a merged bar is no longer than the longest of its parts, however many there are. | These are the lengths that are worked out. Drawing them, and the numbers on the ticks, are only tested. |
+| The pyramid that the chart and the table are made from holds only the threshold, the published bands with their figures and grades, and each site's name, indexes and whether it was smoothed. | That doesn't say what a reader can work out from those. |
 
-Only tested: reading the CSV and matching site names; the heaping index and when it triggers
-smoothing; which bands people land in; that merging keeps as many bands as it can; that an unmarked
-figure is exactly what the sites recorded; and that the SVG and the table show those counts and
-lengths. Arithmetic overflow is checked at run time, and the largest allowed population is tested.
+The SVG and the table are only tested. Tests read both back for generated camps, and check each age
+label, figure, mark, heading, key entry and tick against its bar. Others check that the output
+doesn't change when people move inside a merged band, and that `--out` survives a crash or a failing
+disk.
+
+Overflow and the ranges of numbers are checked at run time, and the largest allowed population is
+tested.
