@@ -69,6 +69,18 @@ test "heaping is reported for each site and sex" with scenarios {
   })
 }
 
+test "a heaping index doesn't give away a count that's below the threshold" with scenarios {
+  with_tool(() => {
+    // Of 30 people, an index of 17 would say that one gave a round age, and 483 that one didn't.
+    ran = run_command(
+      "--text",
+      input: "site,sex,age,count\nA,f,30,1\nA,f,31,29\nA,m,30,29\nA,m,31,1",
+    )
+    expect ran.stdout.lines().last()
+      == "A                withheld for privacy  withheld for privacy, smoothed"
+  })
+}
+
 test "standard input is read, and the result can be saved" with scenarios {
   with_tool(() => {
     expect run_command("-o out", input: north) == CommandResult {}
