@@ -1,5 +1,6 @@
 // Measures how far a tally's ages pile up on those ending in 0 or 5, and finds the guessed ones.
 import ./ages { Band }
+import ./privacy { Threshold }
 import ./tallies { Row, divides_nobody, reaching_into, recorded_in }
 
 // A smaller sample says too little, and its index would say too much about individuals.
@@ -49,6 +50,13 @@ pub fn Heaping.is_detected(self) -> Bool {
   // standard deviations.
   excess = i128(5 * @round - @people)
   @index() >= 110 and excess * excess >= i128(16 * @people)
+}
+
+// True if heaping can be measured, and neither those who gave a round age nor the rest are too few.
+pub spec fn has_no_small_count(rows: [Row], threshold: Threshold) -> Bool {
+  measure(rows) is some(heaping)
+    and heaping.round >= threshold
+    and heaping.people - heaping.round >= threshold
 }
 
 // All that's published of a tally's heaping. The counts behind the index are a site's own, and may

@@ -82,6 +82,16 @@ pub fn build(sites: [Site], bands: Bands, threshold: Threshold) -> Pyramid? {
     }
   }
 
+  // A site's index is shown just when the counts behind it could be.
+  claim if result is some(pyramid) {
+    pyramid.sites.size == sites.size and every at, site in sites {
+      every sex: Sex {
+        (pyramid.sites[at].heaping(sex)?.index is not none)
+          == heaping.has_no_small_count(site.rows(sex), threshold)
+      }
+    }
+  }
+
   female = common_counts(sites, :female, bands)
   male = common_counts(sites, :male, bands)
   var cohorts = List<Cohort>()

@@ -1,4 +1,4 @@
-import ./helpers { Scheme, SmallThreshold, bands, random_camp }
+import ./helpers { Scheme, SmallThreshold, bands, random_camp, row, site }
 
 // A line's cells, which have at least two spaces between them.
 fn cells(line: Str) -> List<Text> {
@@ -28,10 +28,28 @@ test "any camp's table has its figures, each under its sex" (
   ])
   expected.push(["* partly estimated, ** mostly estimated"])
   expected.push(["Whipple's index", "Female", "Male"])
-  for site in built.sites {
-    expected.push([site.name, heaping.describe(site.female), heaping.describe(site.male)])
+  for quality in built.sites {
+    expected.push([quality.name, heaping.describe(quality.female), heaping.describe(quality.male)])
   }
 
   expect render(built).lines().filter(line => not line.is_empty()).map(line => cells(line))
     == expected
+}
+
+type Women = Int where 30 <= it <= 150
+type HidingThreshold = Int where 2 <= it <= 30
+
+// A reader who knows the total tries every split, and keeps those that would give the same table.
+test "the table never singles out a count of round or other ages that's below the threshold" (
+  women: Women,
+  threshold: HidingThreshold,
+) {
+  tables = List.filled_by(women + 1, round => {
+    camp = [site([row("30", round), row("31", women - round)], [row("0+", 99)])]
+    render(pyramid.build(camp, bands("0"), threshold) else panic("both sexes have enough"))
+  })
+
+  for round, shown in tables {
+    if min(round, women - round) < threshold { expect tables.count(other => other == shown) > 1 }
+  }
 }
