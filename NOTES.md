@@ -2,13 +2,10 @@
 
 ## Open questions
 
-- **Should the threshold cover a heaping index?** An index is published once it rests on 30 people,
-  whatever the threshold. If the chart shows that a site has just 30 women, an index of 17 says that
-  exactly one of them gave a round age. Publishing only the grade, such as "rough", would hide that,
-  and lose the measurement.
 - **Is zero a count that's too small to publish?** The spec says that no published count falls below
   the threshold, so zero is merged away too: an empty band tells a reader who isn't in the camp. As a
-  result, a population of only one sex never gets a chart.
+  result, a population of only one sex never gets a chart, and a site where every age is round has
+  its index withheld.
 - **What about people of another or unrecorded sex, or of unknown age?** A back-to-back chart has no
   place for them, and leaving them out silently would undercount. Their rows are refused.
 - **Should two charts of the same tallies be allowed?** The threshold protects one chart. Subtracting
@@ -18,7 +15,8 @@
 ## Rules that must always hold
 
 1. Nobody is lost, invented or split: each site's total for each sex survives, in whole people.
-2. No published count is below the privacy threshold.
+2. No published count is below the privacy threshold, and nor is either count behind a published
+   heaping index.
 3. A chart is withheld only when no merging could make it safe.
 4. A bar's area shows its people, so merging never makes a bar longer than the longest of its parts.
 5. A figure that isn't marked as estimated is exactly what the sites recorded for those ages.
@@ -45,6 +43,6 @@
 - The chart's open band is drawn up to where it thins out, whatever the oldest person's age.
 - Merging goes from the youngest band up, and a remainder that's too small joins the band before it.
 - No site's own counts are published, and nor is the number of estimated people in a figure. Site
-  names and heaping indexes are published whatever the threshold.
+  names, and whether a site was smoothed, are published whatever the threshold.
 - A withheld chart or a refused input leaves an existing `--out` file as it was. `--out` can't be
   one of the named inputs.

@@ -33,7 +33,8 @@ the chart is withheld.
 
 1. **Heaping** is measured for each site and sex by Whipple's index, on single-year ages from 23 to
    62. If the index is 110 or more and chance can't explain it, each round age's excess over its
-   four neighbors is spread over those five years.
+   four neighbors is spread over those five years. The index is withheld if those who gave a round
+   age, or those who didn't, are fewer than the threshold.
 2. **Broad bands** are divided in whole people, along a slope between the site's neighboring bands.
    An open band such as 60+ thins out toward age 90.
 3. **Small bands** are merged until both sexes reach the threshold in every band. If either sex has
@@ -42,8 +43,7 @@ the chart is withheld.
    if at most half of it is estimated, and `**` if more is.
 
 The threshold protects one chart. Comparing two charts of the same people, such as ones with
-different `--bands`, can reveal a smaller count, so publish only one. Nor does it cover the heaping
-indexes: in a small camp, one can reveal how many people gave a round age.
+different `--bands`, can reveal a smaller count, so publish only one.
 
 ## What's proved, and what's tested
 
@@ -54,6 +54,7 @@ Each proof covers every input on which the program doesn't panic.
 | Each line after a file's header is blank, or gives one row to its own site and sex, or gets the input refused. No two rows for one site and sex overlap. | Guessing the separator, finding the columns, reading a cell's text and matching site names are only tested. So is that each named file is read, and that a valid one is accepted. |
 | Smoothing and redistribution keep each site's total for each sex, in whole people. The published counts add up to the recorded total for each sex. | |
 | No band's count is below the threshold. The chart is withheld exactly when a sex's total is, and then nothing is written to standard output or saved. | That merging keeps as many bands as it can is only tested. |
+| A measured heaping index is shown exactly when those who gave a round age, and those who didn't, both reach the threshold. | Counting those two groups is only tested. |
 | The published bands cover each age once. Each has the people of the common bands that were merged into it, and its bars span its years. | Reading `--bands` is only tested, and its result is checked at run time. |
 | A band, or a run of bands, has everyone whose row puts them there and nobody whose row rules it out, give or take two years from a round age. No age is doubted unless heaping was detected. | The index, when it counts as detected, how many ages count as guessed, and the slope that divides a broad row are only tested. |
 | A figure that's graded as counted is exactly what the sites recorded for those ages. It's graded as an estimate just when a broad row or a guessed age reaches across an end of its band. | The choice between `*` and `**` is only tested. |

@@ -222,4 +222,9 @@ fn Page.add_heaping_table(edit self, pyramid: Pyramid) {
   @add_note(
     "Measuring it takes {heaping.min_sample} people aged 23 to 62, recorded in single years."
   )
+
+  threshold = pyramid.published.threshold.with_commas()
+  @add_note(
+    "It's withheld unless at least {threshold} of them gave a round age and at least {threshold} didn't."
+  )
 }

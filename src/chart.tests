@@ -213,5 +213,6 @@ test "the picture has these words and no others" {
       "Gate|not measured|400 very rough, smoothed",
       "This is Whipple's index: 100 if ages ending in 0 or 5 aren't favored, and 500 if no others are given.",
       "Measuring it takes 30 people aged 23 to 62, recorded in single years.",
+      "It's withheld unless at least 5 of them gave a round age and at least 5 didn't.",
     ].join("|")
 }

@@ -60,18 +60,25 @@ pub spec fn has_no_small_count(rows: [Row], threshold: Threshold) -> Bool {
 }
 
 // All that's published of a tally's heaping. The counts behind the index are a site's own, and may
-// be too small to publish.
-pub data Finding { index: Int, is_smoothed: Bool }
+// be too small to publish. If so, the index is none, since a reader could work back to them.
+pub data Finding { index: Int?, is_smoothed: Bool }
 
-pub fn find(rows: [Row]) -> Finding? {
+pub fn find(rows: [Row], threshold: Threshold) -> Finding? {
+  claim (result?.index is not none) == has_no_small_count(rows, threshold)
+
   heaping = try measure(rows)
-  Finding { index: heaping.index(), is_smoothed: heaping.is_detected() }
+  fewest = min(heaping.round, heaping.people - heaping.round)
+  Finding {
+    index: if fewest >= threshold { heaping.index() } else { none },
+    is_smoothed: heaping.is_detected(),
+  }
 }
 
 pub fn describe(measured: Finding?) -> Text {
   finding = measured else return "not measured"
   action = if finding.is_smoothed { ", smoothed" } else { "" }
-  "{finding.index} {quality(finding.index)}{action}"
+  index = finding.index else return "withheld for privacy{action}"
+  "{index} {quality(index)}{action}"
 }
 
 // How many years a row's people may be from the ages that it gives.

@@ -1,4 +1,4 @@
-import ./helpers { random_camp, row, single_year_rows }
+import ./helpers { SmallThreshold, random_camp, row, single_year_rows }
 
 fn index_of(rows: [Row]) -> Int? { measure(rows).map(heaping => heaping.index()) }
 
@@ -76,8 +76,15 @@ test quality {
 }
 
 test "a high index that chance could explain isn't reported as smoothed" {
-  expect describe(find([row("30", 27), row("31", 73)])) == "135 rough"
-  expect describe(find([row("30", 28), row("31", 72)])) == "140 rough, smoothed"
+  expect describe(find([row("30", 27), row("31", 73)], 5)) == "135 rough"
+  expect describe(find([row("30", 28), row("31", 72)], 5)) == "140 rough, smoothed"
+}
+
+test "an index is shown once both of its counts reach the threshold" {
+  expect describe(find([row("30", 9), row("31", 31)], 9)) == "113 approximate"
+  expect describe(find([row("30", 9), row("31", 31)], 10)) == "withheld for privacy"
+  expect describe(find([row("30", 31), row("31", 9)], 9)) == "388 very rough, smoothed"
+  expect describe(find([row("30", 31), row("31", 9)], 10)) == "withheld for privacy, smoothed"
 }
 
 // The people of each single year of age, or none where a broad row covers it.
@@ -106,15 +113,22 @@ fn round_ages(rows: [Row]) -> List<(Int, Int, Int)> {
   found
 }
 
-test "any tally's index and guesses are those of a plain count by age" (seed: u32) {
+test "any tally's index and guesses are those of a plain count by age" (
+  seed: u32,
+  threshold: SmallThreshold,
+) {
   for rows in random_camp(seed).flat_map(site => [copy site.female.rows, copy site.male.rows]) {
     adults = round_ages(rows).filter(((age, _, _)) => 25 <= age <= 60)
     round = F64(adults.sum(((_, own, _)) => own))
     all = round + F64(adults.sum(((_, _, neighbors)) => neighbors))
     index = (500 * round / all).round()
     is_smoothed = all >= 30 and index >= 110 and 5 * round - all >= 2 * (4 * all).sqrt()
-    expect find(rows).map(finding => (F64(finding.index), finding.is_smoothed))
-      == if all >= 30 { some((index, is_smoothed)) } else { none }
+    expect index_of(rows).map(measured => F64(measured))
+      == if all >= 30 { some(index) } else { none }
+
+    is_shown = round >= F64(threshold) and all - round >= F64(threshold)
+    finding = Finding { index: if is_shown { index_of(rows) } else { none }, is_smoothed }
+    expect find(rows, threshold) == if all >= 30 { some(finding) } else { none }
 
     // A round age keeps at least its neighbors' average.
     var guessed = List<Row>()

@@ -113,7 +113,7 @@ pub fn build(sites: [Site], bands: Bands, threshold: Threshold) -> Pyramid? {
   proof privacy.each_stands_alone(published.cohorts)
   Pyramid {
     published,
-    sites: sites.map(site => quality_of(site)),
+    sites: sites.map(site => quality_of(site, threshold)),
     female_grades: grades(published, sites, :female),
     male_grades: grades(published, sites, :male),
   }
@@ -129,11 +129,11 @@ fn grades(published: Published, sites: [Site], sex: Sex) -> List<Certainty> {
   published.cohorts.map(cohort => evidence.grade(cohort.ages, cohort.people(sex)))
 }
 
-fn quality_of(site: Site) -> SiteQuality {
+fn quality_of(site: Site, threshold: Threshold) -> SiteQuality {
   SiteQuality {
     name: site.name,
-    female: heaping.find(site.rows(:female)),
-    male: heaping.find(site.rows(:male)),
+    female: heaping.find(site.rows(:female), threshold),
+    male: heaping.find(site.rows(:male), threshold),
   }
 }
 
