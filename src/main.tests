@@ -148,6 +148,15 @@ test "a bad option exits with 2" with scenarios {
   })
 }
 
+test "--out doesn't replace tallies that aren't named as an input" with scenarios {
+  with_tool(() => {
+    // These are what the shell makes of `-o north < north` and of `-o *`.
+    expect run_command("-o north", input: north).exit_code == 2
+    expect run_command("-o south north").exit_code == 2
+    expect read_file("north") == north and read_file("south") == south
+  })
+}
+
 test "whatever fails, the saved file is the old one or the new one" with scenarios {
   with_tool(() => {
     write_file("out", "last month's")
