@@ -31,3 +31,40 @@ expect_text err 'no such file or folder'
 
 expect_exit 0 "$PROGRAM" --help
 expect_text out usage
+
+# However the tallies arrive, and whatever --out calls their file, it's left as it was.
+printf 'site,sex,age,count\nB,f,0-9,12\nB,m,0-9,10\n' > other
+printf '\357\273\277\r\nCount;Note; Age;SEX;Site\r\n12;;0-9;f;A\r\n10;;0-9;m;A\r\n' > export
+printf 'site\tsex\tage\tcount\nCaf\351\tf\t0-9\t12\nA\tm\tunknown\n' > unreadable
+for original in in export unreadable; do
+  cp "$original" tallies
+  ln -sf tallies link
+  ln -f tallies second-name
+  for name in tallies ./tallies link second-name; do
+    for command in '"$PROGRAM" tallies' '"$PROGRAM" link' '"$PROGRAM" < tallies' \
+      'cat tallies | "$PROGRAM"' '"$PROGRAM" other'; do
+      expect_exit 2 sh -c "$command -o $name"
+      cmp "$original" tallies
+      cmp "$original" "$name"
+    done
+  done
+done
+
+# An earlier result can be replaced, and a stream can be written to.
+"$PROGRAM" in --text > table
+for earlier in saved table; do
+  expect_exit 0 "$PROGRAM" other --title Later -o "$earlier"
+  expect_text "$earlier" '>Later<'
+done
+
+"$PROGRAM" in -o /dev/stdout | grep -qF '</svg>'
+echo earlier > log
+"$PROGRAM" in -o /dev/stdout >> log
+expect_text log earlier
+expect_text log '</svg>'
+
+mkfifo pipe
+timeout 30 cat pipe > piped &
+expect_exit 0 timeout 30 "$PROGRAM" in -o pipe
+wait
+expect_text piped '</svg>'
