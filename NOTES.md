@@ -44,5 +44,6 @@
 - Merging goes from the youngest band up, and a remainder that's too small joins the band before it.
 - No site's own counts are published, and nor is the number of estimated people in a figure. Site
   names, and whether a site was smoothed, are published whatever the threshold.
-- A withheld chart or a refused input leaves an existing `--out` file as it was. `--out` can't be
-  one of the named inputs.
+- A withheld chart or a refused input leaves an existing `--out` file as it was. `--out` never
+  replaces a file that starts with a tally's header, whether or not it's an input. So an existing one
+  has to be readable.

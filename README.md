@@ -20,7 +20,7 @@ Each file, or standard input if there's none, is UTF-8 CSV with these columns:
 
 | Option | Meaning |
 |-|-|
-| `-o`, `--out PATH` | Save the result instead of printing it. |
+| `-o`, `--out PATH` | Save the result instead of printing it. It won't replace a file of tallies. |
 | `-k`, `--threshold N` | The smallest count that may be published. The default is 5. |
 | `--bands AGES` | The ages at which the common bands start. The default is every five years to 80+. |
 | `--title TEXT` | The chart's heading. |
@@ -63,8 +63,8 @@ Each proof covers every input on which the program doesn't panic.
 
 The SVG and the table are only tested. Tests read both back for generated camps, and check each age
 label, figure, mark, heading, key entry and tick against its bar. Others check that the output
-doesn't change when people move inside a merged band, and that `--out` survives a crash or a failing
-disk.
+doesn't change when people move inside a merged band, that `--out` survives a crash or a failing
+disk, and that it never replaces tallies.
 
 Overflow and the ranges of numbers are checked at run time, and the largest allowed population is
 tested.

@@ -52,12 +52,14 @@ fn add_file(edit intake: Intake, name: Str, contents: [u8]) {
   }
 }
 
-fn refuse_to_overwrite_input(options: Options) {
-  out = options.out else return
-  for file in options.files {
-    if io.is_same_file(file.path(), out.path()) {
-      fail Failure.bad_option("--out is one of the inputs")
-    }
+// This goes by what's in the file. Its name can't tell whether it's being piped in, or was meant as
+// an input, as in `-o *.csv`.
+fn refuse_to_replace_tallies(out: cli.File) {
+  // Reading a pipe or a terminal would wait.
+  if io.stat(out.path())?.kind != :file { return }
+
+  if tallies.has_header(io.read(out.path()).utf8_lossy()) {
+    fail Failure.bad_option("--out is a file of tallies, which would be lost")
   }
 }
 
@@ -76,7 +78,7 @@ fn run(options: Options) {
 
   bands = ages.read_bands(options.bands else five_year_bands)
     else fail Failure.bad_option("--bands needs ages that rise from 0, such as 0,5,12,18,60")
-  refuse_to_overwrite_input(options)
+  if options.out is some(out) { refuse_to_replace_tallies(out) }
 
   sites = read_tallies(options.files).sites()
   built = pyramid.build(sites, bands, options.threshold) else fail Failure.withheld

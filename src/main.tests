@@ -143,7 +143,8 @@ test "a bad option exits with 2" with scenarios {
     expect run_command("north -k 0").exit_code == 2
     expect run_command("north --bands 5,10")
       == refusal(2, "--bands needs ages that rise from 0, such as 0,5,12,18,60")
-    expect run_command("north south -o ./south") == refusal(2, "--out is one of the inputs")
+    expect run_command("north south -o ./south")
+      == refusal(2, "--out is a file of tallies, which would be lost")
     expect read_file("south") == south
   })
 }

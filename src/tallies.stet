@@ -162,6 +162,12 @@ pub fn Intake.add_csv(edit self, text: Str) {
   }
 }
 
+// True if `text` starts as a file of tallies does, even if its rows would be refused.
+pub fn has_header(text: Str) -> Bool {
+  _ = read_header(text) catch _ { return false }
+  true
+}
+
 // Returns a reader for the lines after the header.
 fn read_header(text: Str) -> csv.Reader {
   claim if succeeds {
