@@ -74,3 +74,13 @@ test "any rows keep their total, and stay within their ages or two years of a ro
     expect 0 <= count <= sources.sum(row => row.people)
   }
 }
+
+test "a row of nobody doesn't stop the round age beside it from being smoothed" {
+  rows = [row("54", 5), row("55", 20), row("56", 5), row("60", 50), row("61+", 0)]
+  expect redistribute(rows, bands("0,60")) == [50, 30]
+}
+
+test "a row of nobody doesn't bend the row beside it" {
+  rows = [row("4", 0), row("5-17", 1300), row("18", 0)]
+  expect redistribute(rows, bands("0,10,15")) == [500, 500, 300]
+}
