@@ -48,3 +48,33 @@ test "merging the bands that a row was divided among makes the figure exact agai
   expect chart.published.cohorts.map(cohort => cohort.ages.label()) == ["0–4", "5+"]
   expect chart.grade(1, :female) == :counted
 }
+
+fn without_empty_rows(rows: [Row]) -> List<Row> { rows.filter(row => row.people > 0) }
+
+// Writes out the ages that have nobody, in rows of up to `widest` years.
+fn with_empty_rows(rows: [Row], widest: Int) -> List<Row> {
+  var filled = without_empty_rows(rows)
+  for first in 0..=ages.max_age {
+    for last in reverse first..=min(first + widest - 1, ages.max_age) {
+      gap = Band { first, last }
+      if not filled.any(row => row.ages.overlaps(gap)) { filled.push(Row { ages: gap, people: 0 }) }
+    }
+  }
+
+  filled
+}
+
+type RowWidth = Int where 1 <= it <= 10
+
+test "a camp's chart is the same whether its empty ages are written out or left out" (
+  seed: u32,
+  scheme: Scheme,
+  widest: RowWidth,
+) {
+  camp = random_camp(seed)
+  terse = camp.map(s => site(without_empty_rows(s.female.rows), without_empty_rows(s.male.rows)))
+  full = camp.map(
+    s => site(with_empty_rows(s.female.rows, widest), with_empty_rows(s.male.rows, widest))
+  )
+  expect build(full, bands(scheme.starts), 5) == build(terse, bands(scheme.starts), 5)
+}
