@@ -32,11 +32,12 @@ fn middle(row: Row) -> Point {
 }
 
 // Straight lines from the row's middle to those of the rows next to it. A side with no such row is
-// level.
+// level, and so is one whose row has nobody, since the site could as well have left that out.
 fn sloping_weights(row: Row, rows: [Row]) -> List<Size> {
   own = middle(row)
-  younger = rows.first_where(other => other.ages.last + 1 == row.ages.first).map(r => middle(r))
-  older = rows.first_where(other => other.ages.first == row.ages.last + 1).map(r => middle(r))
+  peopled = rows.filter(other => other.people > 0)
+  younger = peopled.first_where(other => other.ages.last + 1 == row.ages.first).map(r => middle(r))
+  older = peopled.first_where(other => other.ages.first == row.ages.last + 1).map(r => middle(r))
   heights = List.filled_by(row.ages.width(), year => {
     age = F64(row.ages.first + year) + 0.5
     neighbor = if age < own.age { younger } else { older }

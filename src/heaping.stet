@@ -24,8 +24,9 @@ pub fn measure(rows: [Row]) -> Heaping? {
 // The ages that would be rounded to `age`.
 fn window(age: Int) -> Band { Band { first: age - 2, last: age + 2 } }
 
+// A broad row of nobody gives the count for each of its years, just as leaving it out would.
 fn is_in_single_years(rows: [Row], band: Band) -> Bool {
-  rows.all(row => row.ages.is_single_year() or not row.ages.overlaps(band))
+  rows.all(row => row.ages.is_single_year() or row.people == 0 or not row.ages.overlaps(band))
 }
 
 fn people_within(rows: [Row], band: Band) -> Int {

@@ -87,13 +87,13 @@ test "an index is shown once both of its counts reach the threshold" {
   expect describe(find([row("30", 31), row("31", 9)], 10)) == "withheld for privacy, smoothed"
 }
 
-// The people of each single year of age, or none where a broad row covers it.
+// The people of each single year of age, or none where a broad row leaves that open.
 fn by_age(rows: [Row]) -> List<Int?> {
   var people: List<Int?> = List.filled(131, some(0))
   for each_row in rows {
     Band { first, last } = each_row.ages
     for age in first..=last {
-      people[age] = if first == last { each_row.people } else { none }
+      people[age] = if first == last or each_row.people == 0 { each_row.people } else { none }
     }
   }
 
