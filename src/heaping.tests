@@ -75,6 +75,12 @@ test quality {
   175 => "very rough"
 }
 
+test "ages that pile up away from the round ones aren't called accurate" {
+  // In 2027, birth years that were guessed to 1990 or 2000 give these ages.
+  rows = [row("27", 300), row("30", 10), row("37", 190)]
+  expect describe(find(rows, 5)) == "10 few round ages"
+}
+
 test "a high index that chance could explain isn't reported as smoothed" {
   expect describe(find([row("30", 27), row("31", 73)], 5)) == "135 rough"
   expect describe(find([row("30", 28), row("31", 72)], 5)) == "140 rough, smoothed"
