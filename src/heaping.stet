@@ -45,6 +45,12 @@ table quality(index: Int) -> Str {
   else      => "very rough"
 }
 
+// Ages are only called accurate if the index is near 100, whichever side it's on.
+claim every index: Int {
+  (quality(index) == "highly accurate") == (95 < index < 105)
+    and if quality(index) == "fairly accurate" { 90 < index < 110 }
+}
+
 // True if the ages are approximate or worse, by more than chance would explain.
 pub fn Heaping.is_detected(self) -> Bool {
   // By chance, `5 * round` averages `people` and has a variance of `4 * people`. This asks for two
