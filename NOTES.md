@@ -38,6 +38,7 @@
   semicolon, a tab or a bar.
 - Heaping is measured only on 30 people or more, and only in the five-year windows around 25, 30, …
   60 that no broad row reaches into. "Chance" means within two standard deviations.
+- An index is graded on the United Nations' scale, except that 95 or less reads "few round ages".
 - Smoothing applies to every round age from 5 up, unless a broad row is within two years of it.
 - An open band that starts after 80 thins out over ten years. A closed row that's at least ten years
   wide and reaches 89, such as 60-99, thins out as an open one does.

@@ -36,9 +36,10 @@ fn people_within(rows: [Row], band: Band) -> Int {
 // Whipple's index, which is 100 if no digit is favored and 500 if every age is round.
 pub fn Heaping.index(self) -> Int { (500 * @round + @people / 2) / @people }
 
-// The United Nations' scale for the index.
+// The United Nations' scale for the index, which has no grade for one that's well below 100.
 table quality(index: Int) -> Str {
-  0..=104   => "highly accurate"
+  0..=95    => "few round ages"
+  96..=104  => "highly accurate"
   105..=109 => "fairly accurate"
   110..=124 => "approximate"
   125..=174 => "rough"

@@ -65,6 +65,8 @@ test "infants, dips, and round ages in or next to a broad row are believed" {
 }
 
 test quality {
+  95  => "few round ages"
+  96  => "highly accurate"
   104 => "highly accurate"
   105 => "fairly accurate"
   109 => "fairly accurate"
