@@ -79,6 +79,16 @@ test "names that differ in more than case and outer spaces are different sites" 
   expect sites.map(site => site.name) == ["Gate 1", "Gate 10", "Gate1", "Gâte 1"]
 }
 
+test "a row isn't counted twice because its site's name has a difference that can't be seen" {
+  twin = each("North  Road", "North\u{a0}Road", "North Road\u{200b}")
+  expect problem_in("North Road,f,7,1\n{twin},f,7,1")
+    == BadLine { line: 3, problem: :overlap(band("7"), band("7")) }
+}
+
+test "a name that can't be seen is no name" {
+  expect problem_in("\u{200b},f,7,1") == BadLine { line: 2, problem: :no_site }
+}
+
 // One row's cells, spelled in any of the ways that are allowed.
 fn random_cells(edit rng: random.Rng, site: Site, sex: Sex, written: Row) -> List<Text> {
   Band { first, last } = written.ages
