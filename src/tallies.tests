@@ -89,6 +89,36 @@ test "a name that can't be seen is no name" {
   expect problem_in("\u{200b},f,7,1") == BadLine { line: 2, problem: :no_site }
 }
 
+// A name in any case, with any run of spaces between its words and invisible characters anywhere.
+fn random_spelling(edit rng: random.Rng, name: Str) -> Text {
+  spaces = [" ", "\u{a0}", "\u{2009}", "\u{202f}", "\u{3000}"]
+  invisible = ["\u{ad}", "\u{200b}", "\u{200c}", "\u{200d}", "\u{2060}", "\u{fe0f}", "\u{feff}"]
+  padding = " ".repeat(rng.below(2))
+  var spelled = ""
+  for c in "{padding}{name}{padding}".chars {
+    if rng.below(8) == 0 { spelled.add(invisible[rng.below(invisible.size)]) }
+    if c == ' ' {
+      for _ in 0..=rng.below(3) { spelled.add(spaces[rng.below(spaces.size)]) }
+    } else {
+      spelled.push_char(if rng.below(2) == 0 { unicode.upper_char(c) } else { c })
+    }
+  }
+
+  spelled
+}
+
+test "names are one site just when they read the same" (seed: u32) {
+  var rng = random.new(seed)
+  names = ["Gate 1", "Gate1", "Gate 1 0", "Gate 10", "Gâte 1", "باب الشمال"]
+  for one in names {
+    for other in names {
+      first = "{random_spelling(edit rng, one)},f,7,1\n"
+      second = "{random_spelling(edit rng, other)},m,7,1\n"
+      expect sites_in([header + first, header + second]).size == if one == other { 1 } else { 2 }
+    }
+  }
+}
+
 // One row's cells, spelled in any of the ways that are allowed.
 fn random_cells(edit rng: random.Rng, site: Site, sex: Sex, written: Row) -> List<Text> {
   Band { first, last } = written.ages
