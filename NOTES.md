@@ -30,7 +30,8 @@
 
 - A site's rows for one sex can't overlap or repeat, even across files. That catches "0-5, 5-10", a
   total row, and a file that's given twice. A site with two separate lists needs two names.
-- Site names that differ only in case or surrounding spaces are one site. Sites are listed by name.
+- Site names that differ only in case, in invisible characters, or in the kind or number of spaces
+  around their words are one site. Sites are listed by name, as it was first spelled.
 - An age that's in none of a site's rows has nobody, and writing it out with a count of 0 changes no
   figure. Both ends of a band such as 5-9 are included.
 - Ages run to 130, so that a code such as 999 is refused, and all counts together to 10 billion.

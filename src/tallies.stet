@@ -225,13 +225,19 @@ fn read_line(columns: [Text], cells: [Text]) -> Entry? {
   if cells.all(text => text.is_blank()) { return none }
 
   name = cell(columns, cells, "site")
-  key = unicode.name_key(name)
+  key = site_key(name)
   if key.is_empty() or name.chars.any(c => c.is_unsafe_to_print()) { fail Problem.no_site }
 
   sex = read_sex(cell(columns, cells, "sex")) else fail Problem.bad_sex
   band = Band.read(cell(columns, cells, "age")) else fail Problem.bad_age
   people = read_people(cell(columns, cells, "count")) else fail Problem.bad_count
   Entry { name, key, sex, row: Row { ages: band, people } }
+}
+
+// Names that read the same have the same key, or one site's rows could be counted twice.
+fn site_key(name: Str) -> Text {
+  visible = unicode.split_where(name, c => unicode.is_default_ignorable(c)).join("")
+  unicode.name_key(unicode.words(visible).join(" "))
 }
 
 fn cell(columns: [Text], cells: [Text], column: Str) -> Str {

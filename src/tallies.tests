@@ -73,7 +73,7 @@ test "a row with only some of its cells filled in is refused, and not skipped" {
   expect problem_in("A,,,") == BadLine { line: 2, problem: :bad_sex }
 }
 
-test "names that differ in more than case and outer spaces are different sites" {
+test "names that read differently are different sites" {
   sites =
     sites_in([header + "Gate 1,f,7,1\nGate1,f,7,1\nGate 10,f,7,1\nGâte 1,f,7,1\nGÂTE 1,m,7,1"])
   expect sites.map(site => site.name) == ["Gate 1", "Gate 10", "Gate1", "Gâte 1"]
