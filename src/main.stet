@@ -46,6 +46,8 @@ fn read_tallies(files: [cli.File]) -> Intake {
 }
 
 fn add_file(edit intake: Intake, name: Str, contents: [u8]) {
+  claim if succeeds { Intake.add_csv returned _ }
+
   text = contents.utf8() else fail Failure.bad_input("{name}: this isn't UTF-8 text")
   intake.add_csv(text) catch e {
     fail Failure.bad_input("{name}: line {e.line}: {e.problem.message()}")
@@ -71,7 +73,10 @@ fn run(options: Options) {
 
   // Nothing is printed or saved for a withheld chart or a refused input, and there's no other way
   // out.
-  claim before io.save_or_print(_, _) { last pyramid.build returned some(_) }
+  claim before io.save_or_print(_, _) {
+    last pyramid.build returned some(_) and read_tallies returned _ and read_tallies never failed
+  }
+
   claim never uses files except [files.read, io.save_or_print]
   claim never uses Stdout except [io.save_or_print]
   claim never uses Log
