@@ -2,6 +2,12 @@
 
 ## Open questions
 
+- **Must a small count be safe from a reader who redoes the arithmetic?** No count below the threshold
+  is printed, but estimates are worked out from the true counts, so a reader who knows a site's bands
+  can sometimes work back. With 1,000 girls aged 0-9, and 1, 2, 3 or 4 aged 10, the figure for 0-4 is
+  645, 643, 641 or 640, though age 10 is in a merged band. An index can hint too: with 32 women in
+  all, 167 is 10 of 30, which leaves two outside the sample. Closing this takes rounding or noise,
+  which gives up exact figures, or never dividing a row, which gives up the common bands.
 - **Is zero a count that's too small to publish?** The spec says that no published count falls below
   the threshold, so zero is merged away too: an empty band tells a reader who isn't in the camp. As a
   result, a population of only one sex never gets a chart, and a site where every age is round has
@@ -11,6 +17,12 @@
 - **Should two charts of the same tallies be allowed?** The threshold protects one chart. Subtracting
   two charts with different bands, sites or dates can reveal a small count, and the command keeps no
   record of earlier runs with which to prevent it.
+- **Can a site take only some ages?** Ages with no row count as having nobody, so a youth center
+  that stops at 25 looks heaped on 25, and smoothing moves some of its people to 26 and 27. The
+  alternative is a way for a site to state its age limits.
+- **Should a site called "Total" be refused?** It's taken for one more site, so a spreadsheet's sum
+  over all sites doubles the camp. The only sign is its name in the list of sites. Refusing it takes
+  a list of reserved names, in each language that the sites use.
 
 ## Rules that must always hold
 
@@ -23,20 +35,22 @@
 6. Nobody is moved to an age that their row rules out, except by two years from a guessed round age.
 7. Nobody is counted twice because a site's rows overlap.
 8. Each age is in exactly one published band, and a bar's label, figure and axis are its own.
-9. The output says nothing about the counts inside a merged band, beyond what the bands' ends, the
-   marks and the heaping table imply.
+9. The output shows nothing of the counts inside a merged band. They can still affect the bands'
+   ends, the marks, the heaping table and the estimates in other bands: see the first open question.
+10. A file of tallies is never replaced.
 
 ## Other rules
 
 - A site's rows for one sex can't overlap or repeat, even across files. That catches "0-5, 5-10", a
-  total row, and a file that's given twice. A site with two separate lists needs two names.
+  total over all ages, and a file that's given twice. A site with two separate lists needs two names.
 - Site names that differ only in case, in invisible characters, or in the kind or number of spaces
   around their words are one site. Sites are listed by name, as it was first spelled.
 - An age that's in none of a site's rows has nobody, and writing it out with a count of 0 changes no
   figure. Both ends of a band such as 5-9 are included.
 - Ages run to 130, so that a code such as 999 is refused, and all counts together to 10 billion.
-- Columns can be in any order and case, and others are ignored. The separator can be a comma, a
-  semicolon, a tab or a bar.
+- Columns can be in any order and case, and others are ignored, but no two can have the same name.
+  The separator can be a comma, a semicolon, a tab or a bar. It's guessed, and a file is refused if
+  the guess is wrong, as when a semicolon file's header has more commas than semicolons.
 - Heaping is measured only on 30 people or more, and only in the five-year windows around 25, 30, …
   60 that no broad row reaches into. "Chance" means within two standard deviations.
 - An index is graded on the United Nations' scale, except that 95 or less reads "few round ages".

@@ -43,7 +43,9 @@ the chart is withheld.
    if at most half of it is estimated, and `**` if more is.
 
 The threshold protects one chart. Comparing two charts of the same people, such as ones with
-different `--bands`, can reveal a smaller count, so publish only one.
+different `--bands`, can reveal a smaller count, so publish only one. Estimates are worked out from
+the true counts, so where one or two sites make up the chart, a reader who knows their bands may be
+able to work back to a small count. NOTES.md has an example.
 
 ## What's proved, and what's tested
 
@@ -63,8 +65,9 @@ Each proof covers every input on which the program doesn't panic.
 
 The SVG and the table are only tested. Tests read both back for generated camps, and check each age
 label, figure, mark, heading, key entry and tick against its bar. Others check that the output
-doesn't change when people move inside a merged band, that `--out` survives a crash or a failing
-disk, and that it never replaces tallies.
+doesn't change when people move inside a merged band in ways that alter no estimate, or when rows of
+nobody are added. `--out` is tested to survive a crash or a failing disk, and never to replace
+tallies.
 
 Overflow and the ranges of numbers are checked at run time, and the largest allowed population is
 tested.

@@ -202,8 +202,8 @@ pub fn Pyramid.figure(self, at: Size, sex: Sex) -> Text {
 }
 
 // The chart and the table are made from a Pyramid, and it holds nothing that isn't meant to be
-// shown. So two camps that agree on all of these can't be told apart, whatever is inside their
-// merged bands.
+// shown. So two camps that agree on all of these can't be told apart. That isn't to say that a
+// reader can work out nothing from them about the counts inside a merged band.
 // A new field breaks this proof: before you list it here, make sure that it's safe to publish.
 pub proof fn holds_only_what_is_shown(one: Pyramid, other: Pyramid) {
   spec cohorts = one.published.cohorts

@@ -101,7 +101,7 @@ pub fn Intake.new() -> Intake {
   Intake {}
 }
 
-// The sites in order of name, so that the order of the files makes no difference.
+// The sites in order of name, whatever the order of the files.
 pub fn Intake.sites(self) -> List<Site> {
   // Each site is there once, with all its rows.
   claim is_permutation(result, @sites_by_key.values())
