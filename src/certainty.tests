@@ -1,4 +1,4 @@
-import ./helpers { band, row, site }
+import ./helpers { amid_all_ages, band, row, site }
 
 fn grade(rows: [Row], ages: Str, people: Size) -> Certainty {
   Evidence.new(rows.map(row => site([row], [])), :female).grade(band(ages), people)
@@ -20,7 +20,8 @@ test "a figure is an estimate even if a divided row gave it nobody" {
 }
 
 test "guessed round ages make estimates of the bands on both sides" {
-  expect grade([row("30", 100)], "25-29", 40) == :mostly_estimated
-  expect grade([row("30", 100)], "30-34", 60) == :mostly_estimated
-  expect grade([row("30", 100)], "18-59", 100) == :counted
+  evidence = Evidence.new([site(amid_all_ages([row("30", 100)]), [])], :female)
+  expect evidence.grade(band("25-29"), 40) == :mostly_estimated
+  expect evidence.grade(band("30-34"), 60) == :mostly_estimated
+  expect evidence.grade(band("18-59"), 100) == :counted
 }

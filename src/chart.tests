@@ -102,7 +102,7 @@ test "the title can't inject markup" {
 }
 
 test "the notes give the threshold, the top of the open band and each site's heaping" {
-  svg = drawn([row("30", 40), row("31", 10)], [row("0+", 900)])
+  svg = drawn([row("28", 5), row("30", 40), row("32", 5)], [row("0+", 900)])
   expect svg.contains("fewer than 5.") and svg.contains("The band 0+ is drawn up to age 90.")
   expect svg.lines()
     .any(line => line.contains("x=\"660\"") and line.contains(">400 very rough, smoothed<"))
@@ -197,7 +197,7 @@ test "the more of a figure is estimated, the more of its bar is pale" {
 }
 
 test "the picture has these words and no others" {
-  svg = drawn([row("0-9", 20), row("30", 40), row("31", 10)], [row("0-4", 9), row("70", 5)], "East")
+  svg = drawn([row("0-9", 20), row("30", 40), row("32", 10)], [row("0-4", 9), row("70", 5)], "East")
   expect Picture.read(svg).words.map(words => words.text.replace("&#39;", "'")).join("|")
     == [
       "East|84 people from 1 intake site|Age|Male 14|Female 70",

@@ -1,14 +1,19 @@
-import ./helpers { SmallThreshold, random_camp, row, single_year_rows }
+import ./helpers { SmallThreshold, amid_all_ages, random_camp, row, single_year_rows }
+import ./tallies { People }
 
 fn index_of(rows: [Row]) -> Int? { measure(rows).map(heaping => heaping.index()) }
 
 fn is_heaped(round: Size, people: Size) -> Bool { Heaping { round, people }.is_detected() }
 
+fn described(round: People, others: People, threshold: Threshold) -> Text {
+  describe(find(amid_all_ages([row("30", round), row("31", others)]), threshold))
+}
+
 test "the index runs from 100 for no heaping to 500 for only round ages" {
   expect index_of(single_year_rows(age => 10)) == 100
   expect index_of(single_year_rows(age => 200 - 2 * age)) == 100
   expect index_of(single_year_rows(age => if age % 5 == 0 { 20 } else { 10 })) == 167
-  expect index_of([row("25", 20), row("60", 20)]) == 500
+  expect index_of(amid_all_ages([row("25", 20), row("60", 20)])) == 500
 }
 
 test "only ages 23 to 62 are measured" {
@@ -17,15 +22,16 @@ test "only ages 23 to 62 are measured" {
 }
 
 test "broad rows are never taken for heaping" {
-  expect index_of([row("25-29", 500), row("30+", 500)]) is none
+  expect index_of([row("0", 1), row("25-29", 500), row("30+", 500)]) is none
 
   // The window around 50 is left out, since its last two years are in a broad row.
-  expect index_of([row("44", 32), row("45", 8), row("50", 99), row("51+", 99)]) == 100
+  rows = [row("0", 1), row("44", 32), row("45", 8), row("50", 99), row("51+", 99)]
+  expect index_of(rows) == 100
 }
 
 test "fewer than 30 people aren't measured" {
-  expect index_of([row("30", 29)]) is none
-  expect index_of([row("30", 30)]) == 500
+  expect index_of(amid_all_ages([row("30", 29)])) is none
+  expect index_of(amid_all_ages([row("30", 30)])) == 500
 }
 
 test "heaping is detected from an index of 110" {
@@ -79,20 +85,20 @@ test quality {
 
 test "ages that pile up away from the round ones aren't called accurate" {
   // In 2027, birth years that were guessed to 1990 or 2000 give these ages.
-  rows = [row("27", 300), row("30", 10), row("37", 190)]
+  rows = amid_all_ages([row("27", 300), row("30", 10), row("37", 190)])
   expect describe(find(rows, 5)) == "10 few round ages"
 }
 
 test "a high index that chance could explain isn't reported as smoothed" {
-  expect describe(find([row("30", 27), row("31", 73)], 5)) == "135 rough"
-  expect describe(find([row("30", 28), row("31", 72)], 5)) == "140 rough, smoothed"
+  expect described(round: 27, others: 73, threshold: 5) == "135 rough"
+  expect described(round: 28, others: 72, threshold: 5) == "140 rough, smoothed"
 }
 
 test "an index is shown once both of its counts reach the threshold" {
-  expect describe(find([row("30", 9), row("31", 31)], 9)) == "113 approximate"
-  expect describe(find([row("30", 9), row("31", 31)], 10)) == "withheld for privacy"
-  expect describe(find([row("30", 31), row("31", 9)], 9)) == "388 very rough, smoothed"
-  expect describe(find([row("30", 31), row("31", 9)], 10)) == "withheld for privacy, smoothed"
+  expect described(round: 9, others: 31, threshold: 9) == "113 approximate"
+  expect described(round: 9, others: 31, threshold: 10) == "withheld for privacy"
+  expect described(round: 31, others: 9, threshold: 9) == "388 very rough, smoothed"
+  expect described(round: 31, others: 9, threshold: 10) == "withheld for privacy, smoothed"
 }
 
 // The people of each single year of age, or none where a broad row leaves that open.

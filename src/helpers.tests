@@ -18,6 +18,9 @@ pub fn single_year_rows(people_aged: fn(Int) -> Int) -> List<Row> {
   List.filled_by(90, age => Row { ages: Band { first: age, last: age }, people: people_aged(age) })
 }
 
+// Adds one person at each end of life, so that `rows` are well inside their site's ages.
+pub fn amid_all_ages(rows: [Row]) -> List<Row> { [row("0", 1)] + rows + [row("130", 1)] }
+
 pub fn site(female: [Row], male: [Row], name: Str = "Gate") -> Site {
   var made = Site { name }
   for each_row in female { made.female.add(each_row) }

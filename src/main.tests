@@ -62,7 +62,7 @@ test "heaping is reported for each site and sex" with scenarios {
   with_tool(() => {
     ran = run_command(
       "--text",
-      input: "site,sex,age,count\nA,f,30,40\nA,f,31,10\nA,m,30,6\nA,m,31,24",
+      input: "site,sex,age,count\nA,f,28,5\nA,f,30,40\nA,f,32,5\nA,m,28,12\nA,m,30,6\nA,m,32,12",
     )
     expect ran.stdout.contains("400 very rough, smoothed")
       and ran.stdout.contains("100 highly accurate\n")
@@ -74,7 +74,7 @@ test "a heaping index doesn't give away a count that's below the threshold" with
     // Of 30 people, an index of 17 would say that one gave a round age, and 483 that one didn't.
     ran = run_command(
       "--text",
-      input: "site,sex,age,count\nA,f,30,1\nA,f,31,29\nA,m,30,29\nA,m,31,1",
+      input: "site,sex,age,count\nA,f,0,9\nA,f,30,1\nA,f,32,29\nA,m,0,9\nA,m,30,29\nA,m,32,1",
     )
     expect ran.stdout.lines().last()
       == "A                withheld for privacy  withheld for privacy, smoothed"

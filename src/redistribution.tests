@@ -76,8 +76,8 @@ test "any rows keep their total, and stay within their ages or two years of a ro
 }
 
 test "a row of nobody doesn't stop the round age beside it from being smoothed" {
-  rows = [row("54", 5), row("55", 20), row("56", 5), row("60", 50), row("61+", 0)]
-  expect redistribute(rows, bands("0,60")) == [50, 30]
+  rows = [row("53", 5), row("55", 20), row("56", 5), row("60", 50), row("61-69", 0), row("70", 1)]
+  expect redistribute(rows, bands("0,60,70")) == [50, 30, 1]
 }
 
 test "a row of nobody doesn't bend the row beside it" {

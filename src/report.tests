@@ -1,4 +1,4 @@
-import ./helpers { Scheme, SmallThreshold, bands, random_camp, row, site }
+import ./helpers { Scheme, SmallThreshold, amid_all_ages, bands, random_camp, row, site }
 
 // A line's cells, which have at least two spaces between them.
 fn cells(line: Str) -> List<Text> {
@@ -45,7 +45,7 @@ test "the table never singles out a count of round or other ages that's below th
   threshold: HidingThreshold,
 ) {
   tables = List.filled_by(women + 1, round => {
-    camp = [site([row("30", round), row("31", women - round)], [row("0+", 99)])]
+    camp = [site(amid_all_ages([row("30", round), row("31", women - round)]), [row("0+", 99)])]
     render(pyramid.build(camp, bands("0"), threshold) else panic("both sexes have enough"))
   })
 
