@@ -176,3 +176,103 @@ test "damaged input is read or refused" (position: u16, new_byte: u8?) with scen
     expect ran.exit_code == 0 or (ran.exit_code == 1 and ran.stdout.is_empty())
   })
 }
+
+// Tallies rows that are written as "site,sex,age,count".
+fn tabulate(bands: Str, rows: [Text]) -> CommandResult {
+  run_command("--text --bands {bands}", input: "site,sex,age,count\n{rows.join("\n")}\n")
+}
+
+fn single_year_lines(site: Str, sex: Str, youngest: Int, counts: [Int]) -> List<Text> {
+  List.filled_by(counts.size, at => "{site},{sex},{youngest + at},{counts[at]}")
+}
+
+test "a youth center isn't called rough, or given people outside its ages" with scenarios {
+  with_tool(() => {
+    rows = ["f", "m"].flat_map(sex => single_year_lines("Youth", sex, 15, [40; 11]))
+    expected = """
+      Age   Female  Male
+      0–17     120   120
+      18+      320   320
+      All      440   440
+
+      * partly estimated, ** mostly estimated
+
+      Whipple's index  Female        Male
+      Youth            not measured  not measured
+
+      """
+    expect tabulate("0,15,18,26", rows) == CommandResult { stdout: expected }
+  })
+}
+
+test "a desk for the elderly loses nobody to a younger band" with scenarios {
+  with_tool(() => {
+    rows = ["f", "m"].flat_map(sex => {
+      single_year_lines("Elders", sex, 60, [50; 5])
+        + ["Elders,{sex},65+,300", "Gate,{sex},0-17,500", "Gate,{sex},18-59,400"]
+    })
+
+    expected = """
+      Age    Female   Male
+      0–17      500    500
+      18–59     400    400
+      60+       550    550
+      All     1,450  1,450
+
+      * partly estimated, ** mostly estimated
+
+      Whipple's index  Female        Male
+      Elders           not measured  not measured
+      Gate             not measured  not measured
+
+      """
+    expect tabulate("0,18,60", rows) == CommandResult { stdout: expected }
+  })
+}
+
+test "heaps inside a site's ages are smoothed, and rows of nobody don't widen those ages"
+    with scenarios {
+  with_tool(() => {
+    rows = ["Desk,f,0-23,0"]
+      + single_year_lines("Desk", "f", 25, [70, 20, 20, 20, 20, 70, 20, 20, 20, 20, 70, 20, 20])
+      + single_year_lines("Desk", "m", 25, [70, 20, 20, 20, 20, 70, 20, 20, 20, 20, 70, 20, 0])
+    expected = """
+      Age    Female  Male
+      0–29     *170  *170
+      30–34    *150  *130
+      35+       *90    90
+      All       410   390
+
+      * partly estimated, ** mostly estimated
+
+      Whipple's index  Female                    Male
+      Desk             233 very rough, smoothed  233 very rough, smoothed
+
+      """
+    expect tabulate("0,30,35", rows) == CommandResult { stdout: expected }
+  })
+}
+
+test "a site's ages are its own for each sex, and run across any gap" with scenarios {
+  with_tool(() => {
+    adults = ["f", "m"].flat_map(sex => {
+      single_year_lines("Desk", sex, 25, [70, 25, 15]) + ["Desk,{sex},28+,100"]
+    })
+
+    expected = """
+      Age   Female  Male
+      0–24    *224   200
+      25+     *186   210
+      All      410   410
+
+      * partly estimated, ** mostly estimated
+
+      Whipple's index  Female                    Male
+      Desk             318 very rough, smoothed  not measured
+      Gate             not measured              not measured
+
+      """
+    expect tabulate("0,25", adults + ["Desk,f,0-17,200", "Gate,m,0-17,200"])
+      == CommandResult { stdout: expected }
+  })
+}
