@@ -1,7 +1,7 @@
 // Measures how far a tally's ages pile up on those ending in 0 or 5, and finds the guessed ones.
 import ./ages { Band }
 import ./privacy { Threshold }
-import ./tallies { Row, divides_nobody, reaching_into, recorded_in }
+import ./tallies { Row, divides_nobody, holds_everyone, reaching_into, recorded_in }
 
 // A smaller sample says too little, and its index would say too much about individuals.
 pub const min_sample = 30
@@ -142,6 +142,13 @@ pub fn split_guesses(rows: [Row]) -> Split {
         <= most_in(span, rows)
   }
 
+  // Nobody is taken to be younger or older than all the site's people.
+  claim every span: Band {
+    if holds_everyone(span, rows) {
+      holds_everyone(span, result.believed) and holds_everyone(span, result.guessed)
+    }
+  }
+
   // Guesses only change a count if they reach across one of its ends.
   claim every span: Band {
     if result.is_settled_at(span) {
@@ -168,6 +175,12 @@ pub fn split_guesses(rows: [Row]) -> Split {
         divides_nobody(span, rows[..at])
           and recorded_in(span, believed) + recorded_in(span, guessed)
             == recorded_in(span, rows[..at])
+      }
+    }
+
+    invariant every span: Band {
+      if holds_everyone(span, rows) {
+        holds_everyone(span, believed) and holds_everyone(span, guessed)
       }
     }
 

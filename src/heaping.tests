@@ -101,7 +101,8 @@ test "an index is shown once both of its counts reach the threshold" {
   expect described(round: 31, others: 9, threshold: 10) == "withheld for privacy, smoothed"
 }
 
-// The people of each single year of age, or none where a broad row leaves that open.
+// The people of each single year of age, or none where a broad row leaves that open or the age is
+// outside the site's.
 fn by_age(rows: [Row]) -> List<Int?> {
   var people: List<Int?> = List.filled(131, some(0))
   for each_row in rows {
@@ -111,10 +112,18 @@ fn by_age(rows: [Row]) -> List<Int?> {
     }
   }
 
+  for age in 0..=130 {
+    if people[age] is some(count) and count == 0 { people[age] = none } else { break }
+  }
+
+  for age in reverse 0..=130 {
+    if people[age] is some(count) and count == 0 { people[age] = none } else { break }
+  }
+
   people
 }
 
-// For each round age with no broad row within two years: the age, its people and its neighbors'.
+// For each round age whose five years all have a count: the age, its people and its neighbors'.
 fn round_ages(rows: [Row]) -> List<(Int, Int, Int)> {
   people = by_age(rows)
   var found = List<(Int, Int, Int)>()
@@ -152,5 +161,16 @@ test "any tally's index and guesses are those of a plain count by age" (
     }
 
     expect split_guesses(rows).guessed.sorted_by(r => r.ages.first) == guessed
+  }
+}
+
+test "a site with as many people of each age that it takes has no heaping, whatever its limits" {
+  for youngest in 0..90 {
+    for oldest in youngest..90 {
+      rows = single_year_rows(age => if youngest <= age <= oldest { 40 } else { 0 })
+      has_window = any age in 25..=60 { age % 5 == 0 and youngest + 2 <= age <= oldest - 2 }
+      expect describe(find(rows, 5))
+        == if has_window { "100 highly accurate" } else { "not measured" }
+    }
   }
 }

@@ -5,7 +5,7 @@ import ./ages { Band, Bands }
 import ./apportion { apportion }
 import ./curve
 import ./heaping { fewest_in, is_settled_at, most_in }
-import ./tallies { Row, divides_nobody, reaching_into, recorded_in }
+import ./tallies { Row, divides_nobody, holds_everyone, reaching_into, recorded_in }
 
 // True if `span` is made of whole bands.
 pub spec fn is_run_of(span: Band, bands: [Band]) -> Bool {
@@ -28,6 +28,13 @@ pub fn redistribute(rows: [Row], bands: Bands) -> List<Int> {
   claim every span: Band {
     if is_run_of(span, bands) {
       fewest_in(span, rows) <= placed_in(span, result, bands) <= most_in(span, rows)
+    }
+  }
+
+  // Nobody is put in a band that's below the site's youngest age or above its oldest.
+  claim every span: Band {
+    if is_run_of(span, bands) and holds_everyone(span, rows) {
+      placed_in(span, result, bands) == result.sum()
     }
   }
 
@@ -69,6 +76,8 @@ pub fn redistribute(rows: [Row], bands: Bands) -> List<Int> {
   prove every span: Band { is_settled_at(span, rows) == split.is_settled_at(span) }
   proof nobody_else_reaches(split.believed)
   proof nobody_else_reaches(split.guessed)
+  proof everyone_is_recorded(split.believed)
+  proof everyone_is_recorded(split.guessed)
   counts
 }
 

@@ -1,4 +1,4 @@
-import ./helpers { bands, row, single_year_rows }
+import ./helpers { bands, random_camp, row, single_year_rows }
 
 test "rows that fit the common bands are only added up" {
   rows = [row("3", 2), row("0-2", 7), row("5-9", 4), row("12+", 1)]
@@ -83,4 +83,15 @@ test "a row of nobody doesn't stop the round age beside it from being smoothed" 
 test "a row of nobody doesn't bend the row beside it" {
   rows = [row("4", 0), row("5-17", 1300), row("18", 0)]
   expect redistribute(rows, bands("0,10,15")) == [500, 500, 300]
+}
+
+test "nobody in any camp is put outside the ages that their site has for their sex" (seed: u32) {
+  for rows in random_camp(seed).flat_map(site => [copy site.female.rows, copy site.male.rows]) {
+    peopled = rows.filter(row => row.people > 0)
+    youngest = peopled.map(row => row.ages.first).min() else continue
+    oldest = peopled.map(row => row.ages.last).max() else continue
+    for age, count in redistribute(rows, helpers.single_years()) {
+      expect count == 0 or youngest <= age <= oldest
+    }
+  }
 }

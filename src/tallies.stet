@@ -27,6 +27,11 @@ pub spec fn divides_nobody(span: Band, rows: [Row]) -> Bool {
   every row in rows { row.people == 0 or not span.divides(row.ages) }
 }
 
+// True if nobody's row has an age outside `span`.
+pub spec fn holds_everyone(span: Band, rows: [Row]) -> Bool {
+  every row in rows { row.people == 0 or span.contains(row.ages) }
+}
+
 // One site's rows for one sex. An age that's in no row has nobody.
 pub type Tally { pub readonly rows: List<Row> = [] }
   // No age is counted twice.

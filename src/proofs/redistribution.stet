@@ -56,3 +56,12 @@ proof fn nobody_else_reaches(rows: [Row]) {
     if divides_nobody(span, rows) { reaching_into(span, rows) == recorded_in(span, rows) }
   }
 }
+
+proof fn everyone_is_recorded(rows: [Row]) {
+  claim every span: Band {
+    if holds_everyone(span, rows) {
+      recorded_in(span, rows) == rows.sum(row => row.people)
+        and reaching_into(span, rows) == rows.sum(row => row.people)
+    }
+  }
+}
