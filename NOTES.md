@@ -17,9 +17,6 @@
 - **Should two charts of the same tallies be allowed?** The threshold protects one chart. Subtracting
   two charts with different bands, sites or dates can reveal a small count, and the command keeps no
   record of earlier runs with which to prevent it.
-- **Can a site take only some ages?** Ages with no row count as having nobody, so a youth center
-  that stops at 25 looks heaped on 25, and smoothing moves some of its people to 26 and 27. The
-  alternative is a way for a site to state its age limits.
 - **Should a site called "Total" be refused?** It's taken for one more site, so a spreadsheet's sum
   over all sites doubles the camp. The only sign is its name in the list of sites. Refusing it takes
   a list of reserved names, in each language that the sites use.
@@ -38,6 +35,8 @@
 9. The output shows nothing of the counts inside a merged band. They can still affect the bands'
    ends, the marks, the heaping table and the estimates in other bands: see the first open question.
 10. A file of tallies is never replaced.
+11. Smoothing never puts anyone below the youngest or above the oldest age that their site has for
+    their sex.
 
 ## Other rules
 
@@ -52,9 +51,11 @@
   The separator can be a comma, a semicolon, a tab or a bar. It's guessed, and a file is refused if
   the guess is wrong, as when a semicolon file's header has more commas than semicolons.
 - Heaping is measured only on 30 people or more, and only in the five-year windows around 25, 30, …
-  60 that no broad row reaches into. "Chance" means within two standard deviations.
+  60 that are within the site's ages and that no broad row reaches into. "Chance" means within two
+  standard deviations.
 - An index is graded on the United Nations' scale, except that 95 or less reads "few round ages".
-- Smoothing applies to every round age from 5 up, unless a broad row is within two years of it.
+- Smoothing applies to every round age from 5 up, unless a broad row is within two years of it, or
+  those years reach outside the site's ages. One person is enough to widen a site's ages.
 - An open band that starts after 80 thins out over ten years. A closed row that's at least ten years
   wide and reaches 89, such as 60-99, thins out as an open one does.
 - The chart's open band is drawn up to where it thins out, whatever the oldest person's age.

@@ -35,6 +35,12 @@ the chart is withheld.
    62. If the index is 110 or more and chance can't explain it, each round age's excess over its
    four neighbors is spread over those five years. The index is withheld if those who gave a round
    age, or those who didn't, are fewer than the threshold.
+
+   A site may take only some ages. For each sex, they're taken to run from the first age of its
+   youngest row to the last age of its oldest, not counting rows of nobody. A round age whose five
+   years reach outside them is neither measured nor smoothed. So a real heap at the very edge of a
+   site's ages stays. A gap in the middle of them isn't recognized: those ages count as having
+   nobody, so a round age beside the gap can look heaped and be smoothed into it.
 2. **Broad bands** are divided in whole people, along a slope between the site's neighboring bands.
    An open band such as 60+ thins out toward age 90.
 3. **Small bands** are merged until both sexes reach the threshold in every band. If either sex has
@@ -59,15 +65,16 @@ Each proof covers every input on which the program doesn't panic.
 | A measured heaping index is shown exactly when those who gave a round age, and those who didn't, both reach the threshold. | Counting those two groups is only tested. |
 | The published bands cover each age once. Each has the people of the common bands that were merged into it, and its bars span its years. | Reading `--bands` is only tested, and its result is checked at run time. |
 | A band, or a run of bands, has everyone whose row puts them there and nobody whose row rules it out, give or take two years from a round age. No age is doubted unless heaping was detected. | The index, when it counts as detected, how many ages count as guessed, and the slope that divides a broad row are only tested. |
+| When a site's people of one sex are smoothed and divided, nobody is put in a common band that's wholly below their youngest age or above their oldest. | Which windows are left out of the index is only tested. |
 | A figure that's graded as counted is exactly what the sites recorded for those ages. It's graded as an estimate just when a broad row or a guessed age reaches across an end of its band. | The choice between `*` and `**` is only tested. |
 | A bar's length times its years is proportional to its people, to a hundredth of a pixel of length. It fits on the axis, and ends at the right place among the ticks. On one scale, a merged bar is no longer than the longest of its parts, however many there are. | These are the lengths that are worked out. Drawing them, and the numbers on the ticks, are only tested. |
 | The pyramid that the chart and the table are made from holds only the threshold, the published bands with their figures and grades, and each site's name, indexes and whether it was smoothed. | That doesn't say what a reader can work out from those. |
 
 The SVG and the table are only tested. Tests read both back for generated camps, and check each age
 label, figure, mark, heading, key entry and tick against its bar. Others check that the output
-doesn't change when people move inside a merged band in ways that alter no estimate, or when rows of
-nobody are added. `--out` is tested to survive a crash or a failing disk, and never to replace
-tallies.
+doesn't change when people move inside a merged band in ways that alter no estimate or index, or when
+rows of nobody are added. `--out` is tested to survive a crash or a failing disk, and never to
+replace tallies.
 
 Overflow and the ranges of numbers are checked at run time, and the largest allowed population is
 tested.

@@ -55,8 +55,8 @@ test "the picture doesn't say how many are estimated, or how many are behind an 
 }
 
 // Moves people from just below each round age to just above it, wherever both are in one published
-// band. That crosses the line between two five-year bands, and changes neither heaping nor any
-// slope.
+// band and within the site's ages. That crosses the line between two five-year bands, and changes
+// neither heaping nor any slope.
 fn shifted(edit rng: random.Rng, rows: [Row], built: Pyramid) -> List<Row> {
   var moved = copy rows
   if not rows.all(r => r.ages.is_single_year()) { return moved }
@@ -65,6 +65,8 @@ fn shifted(edit rng: random.Rng, rows: [Row], built: Pyramid) -> List<Row> {
     if not built.published.cohorts.any(c => c.ages.has(round - 2) and c.ages.has(round + 2)) {
       continue
     }
+
+    if not rows.any(r => r.people > 0 and r.ages.first >= round + 2) { continue }
 
     from = rows.find_where(r => r.ages.first == round - 1) else continue
     to = rows.find_where(r => r.ages.first == round + 2) else continue

@@ -9,11 +9,11 @@ pub const min_sample = 30
 // Of the `people` aged 23 to 62, `round` gave an age that ends in 0 or 5.
 pub type Heaping { round: Size, people: Size } where round <= people, people >= min_sample
 
-// Leaves out each five-year window that a broad row reaches into. Returns none if too few are left.
+// Leaves out each five-year window that can't be judged. Returns none if too few people are left.
 pub fn measure(rows: [Row]) -> Heaping? {
   var round = 0, people = 0
   for age in 25..=60 by 5 {
-    if not is_in_single_years(rows, window(age)) { continue }
+    if not can_judge(rows, age) { continue }
     round += people_within(rows, Band { first: age, last: age })
     people += people_within(rows, window(age))
   }
@@ -23,6 +23,18 @@ pub fn measure(rows: [Row]) -> Heaping? {
 
 // The ages that would be rounded to `age`.
 fn window(age: Int) -> Band { Band { first: age - 2, last: age + 2 } }
+
+// True if the tally has a count for each of the five years around `age`, to compare it with.
+fn can_judge(rows: [Row], age: Int) -> Bool {
+  is_in_single_years(rows, window(age)) and is_within_ages(rows, window(age))
+}
+
+// A site may take only some ages, and a tally doesn't say which. So they're taken to run from its
+// youngest row to its oldest, not counting rows of nobody.
+fn is_within_ages(rows: [Row], band: Band) -> Bool {
+  rows.any(row => row.people > 0 and row.ages.first <= band.first)
+    and rows.any(row => row.people > 0 and band.last <= row.ages.last)
+}
 
 // A broad row of nobody gives the count for each of its years, just as leaving it out would.
 fn is_in_single_years(rows: [Row], band: Band) -> Bool {
@@ -200,7 +212,7 @@ fn guesses_in(row: Row, rows: [Row]) -> Int {
 
   age = row.ages.first
   is_round = row.ages.is_single_year() and age % 5 == 0 and 0 < age < ages.max_age
-  if not is_round or not is_in_single_years(rows, window(age)) { return 0 }
+  if not is_round or not can_judge(rows, age) { return 0 }
 
   neighbors = people_within(rows, window(age)) - row.people
   max(row.people - neighbors.ceil_div(4), 0)

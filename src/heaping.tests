@@ -174,3 +174,14 @@ test "a site with as many people of each age that it takes has no heaping, whate
     }
   }
 }
+
+test "one person at each end of a window puts it within the site's ages" {
+  expect index_of([row("28", 1), row("30", 38), row("32", 1)]) == 475
+  expect index_of([row("29", 1), row("30", 38), row("32", 1)]) is none
+  expect index_of([row("28", 1), row("30", 38), row("31", 1)]) is none
+}
+
+test "a heap at the edge of a site's ages stays, though those inside are smoothed" {
+  rows = [row("10", 90), row("11", 9), row("30", 50), row("69", 9), row("70", 90)]
+  expect split_guesses(rows).guessed == [row("28-32", 50)]
+}
