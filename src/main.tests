@@ -276,3 +276,37 @@ test "a site's ages are its own for each sex, and run across any gap" with scena
       == CommandResult { stdout: expected }
   })
 }
+
+test "a summary sheet is refused, and doesn't double the camp" with scenarios {
+  with_tool(() => {
+    header = "site,sex,age,count\n"
+    write_file("sites.csv", header + "North,f,0+,50\nNorth,m,0+,50\nSouth,f,0+,20\nSouth,m,0+,20\n")
+    write_file("summary.csv", header + "Grand  TOTAL,f,0+,70\nGrand  TOTAL,m,0+,70\n")
+    refused = refusal(
+      1,
+      "summary.csv: line 2: the site's name looks like a sum: remove those rows or rename the site",
+    )
+    expect run_command("--text --bands 0 sites.csv summary.csv") == refused
+    expect run_command("sites.csv summary.csv -o out") == refused
+    expect read_file("out") is none
+  })
+}
+
+test "a site whose name only starts like a sum is counted" with scenarios {
+  with_tool(() => {
+    rows = ["f", "m"].flat_map(sex => ["Total Care,{sex},0+,50", "Allen Gate,{sex},0+,20"])
+    expected = """
+      Age  Female  Male
+      0+       70    70
+      All      70    70
+
+      * partly estimated, ** mostly estimated
+
+      Whipple's index  Female        Male
+      Allen Gate       not measured  not measured
+      Total Care       not measured  not measured
+
+      """
+    expect tabulate("0", rows) == CommandResult { stdout: expected }
+  })
+}
