@@ -87,9 +87,17 @@ pub fn Problem.message(self) -> Text {
 
 pub data BadLine { line: Int, problem: Problem }
 
+// The keys of the names that spreadsheets give to a sum over sites.
+const sum_keys: List<Text> = [
+  "total", "totals", "subtotal", "grand total", "sum", "all", "all sites",
+]
+
 // Everything that has been read so far, from any number of files.
 pub type Intake { sites_by_key: Map<Text, Site> = Map(), people: People = 0 }
   claim @people == @sites_by_key.values().sum(site => site.people())
+
+  // A sum over sites is never taken for one more site.
+  claim every key, _ in @sites_by_key { not sum_keys.has(key) }
 
 spec fn Site.people(self) -> Int {
   @female.rows.sum(row => row.people) + @male.rows.sum(row => row.people)
@@ -194,7 +202,8 @@ fn read_header(text: Str) -> csv.Reader {
 }
 
 // What one line of a file says. Sites whose names have the same `key` are one site.
-data Entry { name: Text, key: Text, sex: Sex, row: Row }
+type Entry { name: Text, key: Text, sex: Sex, row: Row }
+  claim not sum_keys.has(@key)
 
 fn Intake.add(edit self, entry: Entry) {
   // The row joins its own site's rows for its own sex, and no other rows change.

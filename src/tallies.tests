@@ -119,6 +119,27 @@ test "names are one site just when they read the same" (seed: u32) {
   }
 }
 
+const sum_names: List<Text> = [
+  "Total", "Totals", "Subtotal", "Grand total", "Sum", "All", "All sites",
+]
+
+test "a row is refused under any spelling of a name for a sum, but not under a longer name" (
+  seed: u32,
+) {
+  var rng = random.new(seed)
+  for name in sum_names {
+    rest = "{["f", "m"][rng.below(2)]},0+,{rng.below(3)}"
+    refused = problem_in("North,f,0+,1\n{random_spelling(edit rng, name)},{rest}")
+    expect refused is some(bad)
+      and bad.line == 3
+      and bad.problem.message().contains("looks like a sum")
+
+    for longer in ["{name} Care", "North {name}", "{name}en"] {
+      expect problem_in("{random_spelling(edit rng, longer)},{rest}") is none
+    }
+  }
+}
+
 // One row's cells, spelled in any of the ways that are allowed.
 fn random_cells(edit rng: random.Rng, site: Site, sex: Sex, written: Row) -> List<Text> {
   Band { first, last } = written.ages
