@@ -17,9 +17,6 @@
 - **Should two charts of the same tallies be allowed?** The threshold protects one chart. Subtracting
   two charts with different bands, sites or dates can reveal a small count, and the command keeps no
   record of earlier runs with which to prevent it.
-- **Should a site called "Total" be refused?** It's taken for one more site, so a spreadsheet's sum
-  over all sites doubles the camp. The only sign is its name in the list of sites. Refusing it takes
-  a list of reserved names, in each language that the sites use.
 
 ## Rules that must always hold
 
@@ -37,6 +34,7 @@
 10. A file of tallies is never replaced.
 11. Smoothing never puts anyone below the youngest or above the oldest age that their site has for
     their sex.
+12. A row under one of the names for a sum that README.md lists is never counted.
 
 ## Other rules
 
@@ -44,6 +42,7 @@
   total over all ages, and a file that's given twice. A site with two separate lists needs two names.
 - Site names that differ only in case, in invisible characters, or in the kind or number of spaces
   around their words are one site. Sites are listed by name, as it was first spelled.
+- The names for a sum are matched in the same way, and refused even in a row of nobody.
 - An age that's in none of a site's rows has nobody, and writing it out with a count of 0 changes no
   figure. Both ends of a band such as 5-9 are included.
 - Ages run to 130, so that a code such as 999 is refused, and all counts together to 10 billion.

@@ -65,6 +65,7 @@ pub type Problem =
   | bad_csv(csv.ErrorKind)
   | missing_column(Text)
   | no_site
+  | sum_as_site
   | bad_sex
   | bad_age
   | bad_count
@@ -76,6 +77,7 @@ pub fn Problem.message(self) -> Text {
     :bad_csv(kind) => "{kind.message()}"
     :missing_column(name) => "there's no column called {name}"
     :no_site => "the site needs a name, on one line"
+    :sum_as_site => "the site's name looks like a sum: remove those rows or rename the site"
     :bad_sex => "the sex has to be female, male, f or m"
     :bad_age => "the age has to look like 7, 5-9 or 60+, and be at most {ages.max_age}"
     :bad_count => "the count has to be a whole number from 0 to {max_people.with_commas()}"
@@ -241,6 +243,7 @@ fn read_line(columns: [Text], cells: [Text]) -> Entry? {
   name = cell(columns, cells, "site")
   key = site_key(name)
   if key.is_empty() or name.chars.any(c => c.is_unsafe_to_print()) { fail Problem.no_site }
+  if sum_keys.has(key) { fail Problem.sum_as_site }
 
   sex = read_sex(cell(columns, cells, "sex")) else fail Problem.bad_sex
   band = Band.read(cell(columns, cells, "age")) else fail Problem.bad_age
