@@ -310,3 +310,39 @@ test "a site whose name only starts like a sum is counted" with scenarios {
     expect tabulate("0", rows) == CommandResult { stdout: expected }
   })
 }
+
+const zaatari = "مخيم الزعتري"
+
+test "an Arabic name with direction marks is published without them" with scenarios {
+  with_tool(() => {
+    rows: List<Text> = ["\u{202b}{zaatari}\u{202c},f,0+,50", "{zaatari}\u{200f},m,0+,40"]
+    expected = """
+      Age  Female  Male
+      0+       50    40
+      All      50    40
+
+      * partly estimated, ** mostly estimated
+
+      Whipple's index  Female        Male
+      {zaatari}     not measured  not measured
+
+      """
+    expect tabulate("0", rows) == CommandResult { stdout: expected }
+    expect run_command("", input: "site,sex,age,count\n{rows.join("\n")}").stdout
+      .contains(">{zaatari}<")
+  })
+}
+
+test "direction marks don't hide that a row was sent twice" with scenarios {
+  with_tool(() => {
+    rows: List<Text> = [
+      "{zaatari},f,0+,50",
+      "{zaatari},m,0+,40",
+      "\u{200e}{zaatari}\u{61c},f,0+,50",
+    ]
+    expect tabulate("0", rows) == refusal(
+      1,
+      "standard input: line 4: age 0+ overlaps age 0+, which this site already has for this sex",
+    )
+  })
+}
