@@ -140,6 +140,71 @@ test "a row is refused under any spelling of a name for a sum, but not under a l
   }
 }
 
+const direction_marks =
+  "\u{61c}\u{200e}\u{200f}\u{202a}\u{202b}\u{202c}\u{202d}\u{202e}\u{2066}\u{2067}\u{2068}\u{2069}"
+
+// A name with runs of direction marks anywhere in it.
+fn randomly_marked(edit rng: random.Rng, name: Str) -> Text {
+  marks = direction_marks.char_list()
+  var marked = name.char_list()
+  for _ in 0..=rng.below(4) {
+    marked.insert(rng.below(marked.size + 1), marks[rng.below(marks.size)])
+  }
+
+  marked.map(c => "{c}").join("")
+}
+
+type Reading = accepted(List<Site>) | refused(BadLine)
+
+// Reads a row that follows one from North. The site's column isn't the first.
+fn reading_of(name: Str, other_cells: Str) -> Reading {
+  file = "sex,age,count,site\nf,7,1,North\n{other_cells},\"{name}\""
+  :accepted(sites_in([file]) catch bad_line { return :refused(bad_line) })
+}
+
+test "direction marks in a site's name never change what's read or refused" (seed: u32) {
+  var rng = random.new(seed)
+  accepted: List<Text> = ["North", " باب  الشمال ", "درمانگاه\u{200c}ها", "Ga\u{302}te", "South\n"]
+  refused: List<Text> = [
+    "",
+    " ",
+    "\u{a0}",
+    "\u{200b}",
+    "A\nB",
+    "A\u{2028}B",
+    "A\u{1b}B",
+    "Grand total",
+  ]
+  for name in accepted + refused {
+    marked = randomly_marked(edit rng, name)
+    expect (reading_of(marked, "m,7,1") is :accepted(_)) == accepted.has(name)
+    for other_cells in ["m,7,1", "f,7,1", "x,7,1", ",,"] {
+      expect reading_of(marked, other_cells) == reading_of(name, other_cells)
+    }
+  }
+}
+
+test "only direction marks are dropped from a name" {
+  for code in 0..0x3000 {
+    c = Char.of(u32(code)) else panic("there are no surrogates this low")
+    if c == '"' { continue }
+
+    names = if reading_of("Y{c}Z", "m,7,1") is :accepted(sites) {
+      sites.map(s => s.name)
+    } else {
+      []
+    }
+
+    if direction_marks.contains("{c}") {
+      expect names == ["North", "YZ"]
+    } else if c.is_unsafe_to_print() {
+      expect names.is_empty()
+    } else {
+      expect names == ["North", "Y{c}Z"]
+    }
+  }
+}
+
 // One row's cells, spelled in any of the ways that are allowed.
 fn random_cells(edit rng: random.Rng, site: Site, sex: Sex, written: Row) -> List<Text> {
   Band { first, last } = written.ages
