@@ -35,6 +35,7 @@
 11. Smoothing never puts anyone below the youngest or above the oldest age that their site has for
     their sex.
 12. A row under one of the names for a sum that README.md lists is never counted.
+13. Direction marks in site names never change the result.
 
 ## Other rules
 
@@ -42,6 +43,10 @@
   total over all ages, and a file that's given twice. A site with two separate lists needs two names.
 - Site names that differ only in case, in invisible characters, or in the kind or number of spaces
   around their words are one site. Sites are listed by name, as it was first spelled.
+- The direction marks are U+061C, U+200E, U+200F, U+202A to U+202E, and U+2066 to U+2069. They're
+  dropped from a site's name before it's trimmed, checked, matched or published. So a name of only
+  marks is refused as an empty one is, and a row with nothing else in any cell is skipped as an empty
+  row is. In a sex, an age, a count or the names of the four columns, they're refused.
 - The names for a sum are matched in the same way, and refused even in a row of nobody.
 - An age that's in none of a site's rows has nobody, and writing it out with a count of 0 changes no
   figure. Both ends of a band such as 5-9 are included.

@@ -22,6 +22,9 @@ A sum over sites would count its people twice, so a row is refused if its site's
 Totals, Subtotal, Grand total, Sum, All or All sites, in any case or spacing. A sum under any other
 name, or in another language, is still added in.
 
+The invisible direction marks that Arabic, Persian and Urdu spreadsheets put in a cell are dropped
+from a site's name.
+
 | Option | Meaning |
 |-|-|
 | `-o`, `--out PATH` | Save the result instead of printing it. It won't replace a file of tallies. |
@@ -63,7 +66,7 @@ Each proof covers every input on which the program doesn't panic.
 
 | Proved | Where the proof stops |
 |-|-|
-| Each line after a file's header is blank, or gives one row to its own site and sex, or gets the input refused. No two rows for one site and sex overlap. | Guessing the separator, finding the columns, reading a cell's text and matching site names are only tested. So is that each named file is read, and that a valid one is accepted. |
+| Each line after a file's header is blank, apart from any direction marks in its site's cell, or gives one row to its own site and sex, or gets the input refused. No two rows for one site and sex overlap. | Guessing the separator, finding the columns, reading a cell's text, dropping direction marks and matching site names are only tested. So is that each named file is read, and that a valid one is accepted. |
 | No row is counted under a site whose name matches one of the listed names for a sum. | Matching a name's spellings to the list, and the list itself, are only tested. |
 | Smoothing and redistribution keep each site's total for each sex, in whole people. The published counts add up to the recorded total for each sex. | |
 | No band's count is below the threshold. The chart is withheld exactly when a sex's total is, and then nothing is written to standard output or saved. | That merging keeps as many bands as it can is only tested. |

@@ -235,12 +235,22 @@ fn Intake.add(edit self, entry: Entry) {
 fn read_line(columns: [Text], cells: [Text]) -> Entry? {
   // No other line is skipped.
   claim if succeeds {
-    (result is none) == every text in cells { text.is_blank() }
+    (result is none) == every at, text in cells {
+      if columns.find("site") == at {
+        without_direction_marks(text).is_blank()
+      } else {
+        text.is_blank()
+      }
+    }
   }
 
-  if cells.all(text => text.is_blank()) { return none }
+  site_at = position_of(columns, "site")
+  unmarked = without_direction_marks(cells[site_at])
+  if unmarked.is_blank() and every at, text in cells { at == site_at or text.is_blank() } {
+    return none
+  }
 
-  name = cell(columns, cells, "site")
+  name = unicode.trim(unmarked)
   key = site_key(name)
   if key.is_empty() or name.chars.any(c => c.is_unsafe_to_print()) { fail Problem.no_site }
   if sum_keys.has(key) { fail Problem.sum_as_site }
@@ -249,6 +259,15 @@ fn read_line(columns: [Text], cells: [Text]) -> Entry? {
   band = Band.read(cell(columns, cells, "age")) else fail Problem.bad_age
   people = read_people(cell(columns, cells, "count")) else fail Problem.bad_count
   Entry { name, key, sex, row: Row { ages: band, people } }
+}
+
+fn without_direction_marks(name: Str) -> Text {
+  unicode.split_where(name, c => is_direction_mark(c)).join("")
+}
+
+// Spreadsheets in Arabic, Persian or Urdu put these invisible characters in a cell.
+fn is_direction_mark(c: Char) -> Bool {
+  c is '\u{61c}' | '\u{200e}' | '\u{200f}' | '\u{202a}'..='\u{202e}' | '\u{2066}'..='\u{2069}'
 }
 
 // Names that read the same have the same key, or one site's rows could be counted twice.
@@ -260,7 +279,11 @@ fn site_key(name: Str) -> Text {
 fn cell(columns: [Text], cells: [Text], column: Str) -> Str {
   from cells
 
-  unicode.trim(cells[columns.find(column) else panic("the header was checked")])
+  unicode.trim(cells[position_of(columns, column)])
+}
+
+fn position_of(columns: [Text], column: Str) -> Size {
+  columns.find(column) else panic("the header was checked")
 }
 
 fn read_sex(text: Str) -> Sex? {
