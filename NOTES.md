@@ -2,21 +2,7 @@
 
 ## Open questions
 
-- **Must a small count be safe from a reader who redoes the arithmetic?** No count below the threshold
-  is printed, but estimates are worked out from the true counts, so a reader who knows a site's bands
-  can sometimes work back. With 1,000 girls aged 0-9, and 1, 2, 3 or 4 aged 10, the figure for 0-4 is
-  645, 643, 641 or 640, though age 10 is in a merged band. An index can hint too: with 32 women in
-  all, 167 is 10 of 30, which leaves two outside the sample. Closing this takes rounding or noise,
-  which gives up exact figures, or never dividing a row, which gives up the common bands.
-- **Is zero a count that's too small to publish?** The spec says that no published count falls below
-  the threshold, so zero is merged away too: an empty band tells a reader who isn't in the camp. As a
-  result, a population of only one sex never gets a chart, and a site where every age is round has
-  its index withheld.
-- **What about people of another or unrecorded sex, or of unknown age?** A back-to-back chart has no
-  place for them, and leaving them out silently would undercount. Their rows are refused.
-- **Should two charts of the same tallies be allowed?** The threshold protects one chart. Subtracting
-  two charts with different bands, sites or dates can reveal a small count, and the command keeps no
-  record of earlier runs with which to prevent it.
+There are none.
 
 ## Rules that must always hold
 
@@ -30,7 +16,7 @@
 7. Nobody is counted twice because a site's rows overlap.
 8. Each age is in exactly one published band, and a bar's label, figure and axis are its own.
 9. The output shows nothing of the counts inside a merged band. They can still affect the bands'
-   ends, the marks, the heaping table and the estimates in other bands: see the first open question.
+   ends, the marks, the heaping table and the estimates in other bands: see the first rule below.
 10. A file of tallies is never replaced.
 11. Smoothing never puts anyone below the youngest or above the oldest age that their site has for
     their sex.
@@ -39,6 +25,16 @@
 
 ## Other rules
 
+- Figures are exact, with no rounding or noise, even though an estimate can hint at a small count.
+  With 1,000 girls aged 0-9, and 1, 2, 3 or 4 aged 10, the figure for 0-4 is 645, 643, 641 or 640,
+  though age 10 is in a merged band. An index can hint too: with 32 women in all, 167 is 10 of 30,
+  which leaves two outside the sample. And whether a round age is measured or smoothed can hint at a
+  site's youngest or oldest age. README.md has to warn of such hints.
+- Zero is below the threshold, so an empty band is merged away. A population of only one sex never
+  gets a chart, and a site where every measured age is round has its index withheld.
+- A row of unknown age, or of another or unknown sex, is refused.
+- Two charts of the same tallies are allowed, though subtracting one from the other can reveal a
+  small count. README.md has to warn of that.
 - A site's rows for one sex can't overlap or repeat, even across files. That catches "0-5, 5-10", a
   total over all ages, and a file that's given twice. A site with two separate lists needs two names.
 - Site names that differ only in case, in invisible characters, or in the kind or number of spaces

@@ -58,7 +58,7 @@ the chart is withheld.
 The threshold protects one chart. Comparing two charts of the same people, such as ones with
 different `--bands`, can reveal a smaller count, so publish only one. Estimates are worked out from
 the true counts, so where one or two sites make up the chart, a reader who knows their bands may be
-able to work back to a small count. NOTES.md has an example.
+able to work back to a small count, or to a site's youngest or oldest age. NOTES.md has an example.
 
 ## What's proved, and what's tested
 
