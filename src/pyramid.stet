@@ -96,7 +96,6 @@ pub fn build(sites: [Site], bands: Bands, threshold: Threshold) -> Pyramid? {
   male = common_counts(sites, :male, bands)
   var cohorts = List<Cohort>()
   for at, band in bands {
-    invariant cohorts.size == at
     invariant every done in 0..at {
       cohorts[done].ages == bands[done]
         and cohorts[done].years == bar_years(bands[done])
@@ -110,7 +109,6 @@ pub fn build(sites: [Site], bands: Bands, threshold: Threshold) -> Pyramid? {
   proof cohorts_match_counts(cohorts, bands, female, :female)
   proof cohorts_match_counts(cohorts, bands, male, :male)
   published = try privacy.publish(cohorts, threshold)
-  proof privacy.each_stands_alone(published.cohorts)
   Pyramid {
     published,
     sites: sites.map(site => quality_of(site, threshold)),

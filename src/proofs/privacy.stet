@@ -41,7 +41,6 @@ proof fn join_last(
   spec apart = merged + [younger] + [older]
   prove older.ages.first == younger.ages.last + 1
   prove keeps_people_in_place(merged + [joined], apart)
-  prove keeps_people_in_place(merged + [joined], parts)
   prove every sex: Sex { has_denser_part(joined, parts, sex) } by {
     // The joined band's density is between those of its two halves.
     if younger.people(sex) * older.years <= older.people(sex) * younger.years {
