@@ -16,7 +16,7 @@ There are none.
 7. Nobody is counted twice because a site's rows overlap.
 8. Each age is in exactly one published band, and a bar's label, figure and axis are its own.
 9. The output shows nothing of the counts inside a merged band. They can still affect the bands'
-   ends, the marks, the heaping table and the estimates in other bands: see the first rule below.
+   ends, the marks, the heaping table and the estimates in other bands: see the first of the other rules.
 10. A file of tallies is never replaced.
 11. Smoothing never puts anyone below the youngest or above the oldest age that their site has for
     their sex.
@@ -43,7 +43,7 @@ There are none.
   dropped from a site's name before it's trimmed, checked, matched or published. So a name of only
   marks is refused as an empty one is, and a row with nothing else in any cell is skipped as an empty
   row is. In a sex, an age, a count or the names of the four columns, they're refused.
-- The names for a sum are matched in the same way, and refused even in a row of nobody.
+- A name for a sum is matched as two site names are, and is refused even in a row of nobody.
 - An age that's in none of a site's rows has nobody, and writing it out with a count of 0 changes no
   figure. Both ends of a band such as 5-9 are included.
 - Ages run to 130, so that a code such as 999 is refused, and all counts together to 10 billion.

@@ -19,8 +19,8 @@ Each file, or standard input if there's none, is UTF-8 CSV with these columns:
     North Road,f,60+,34
 
 A sum over sites would count its people twice, so a row is refused if its site's whole name is Total,
-Totals, Subtotal, Grand total, Sum, All or All sites, in any case or spacing. A sum under any other
-name, or in another language, is still added in.
+Totals, Subtotal, Grand total, Sum, All or All sites. Case, extra spaces and invisible characters don't
+matter. A sum under any other name, such as "Sub-total" or one in Arabic, is still added in.
 
 The invisible direction marks that Arabic, Persian and Urdu spreadsheets put in a cell are dropped
 from a site's name.
