@@ -16,12 +16,18 @@ There are none.
 7. Nobody is counted twice because a site's rows overlap.
 8. Each age is in exactly one published band, and a bar's label, figure and axis are its own.
 9. The output shows nothing of the counts inside a merged band. They can still affect the bands'
-   ends, the marks, the heaping table and the estimates in other bands: see the first of the other rules.
-10. A file of tallies is never replaced.
+   ends, the marks, the needs' bases, the heaping table and the estimates in other bands: see the first
+   of the other rules.
+10. A file of tallies or of needs is never replaced.
 11. Smoothing never puts anyone below the youngest or above the oldest age that their site has for
     their sex.
 12. A row under one of the names for a sum that README.md lists is never counted.
-13. Direction marks in site names never change the result.
+13. Direction marks in the names of sites or needs never change the result.
+14. Anyone can work out every amount from the needs and the published figures alone, so no need
+    reveals a smaller count.
+15. A counted need, worked out person by person from the recorded ages and then rounded up, equals
+    its amount or lies within its range.
+16. Needs never get a chart withheld, or put a published count below the threshold.
 
 ## Other rules
 
@@ -59,9 +65,23 @@ There are none.
 - An open band that starts after 80 thins out over ten years. A closed row that's at least ten years
   wide and reaches 89, such as 60-99, thins out as an open one does.
 - The chart's open band is drawn up to where it thins out, whatever the oldest person's age.
+  That follows from the last common band, so a need's cut above 80 raises it, as `--bands` would.
 - Merging goes from the youngest band up, and a remainder that's too small joins the band before it.
+  With needs, the whole stretches between cuts are merged that way first, and then the common bands
+  inside each resulting stretch, never across its ends.
+- Each row of needs makes a cut at its first age, and at the age after its last unless it reaches 130.
+  That holds for both sexes, whatever the row's sex, and even if its amount is 0.
+- A band's low and high rates are the least and the most that any of its ages gets, up to 130 in the
+  open band. A need's two sums are exact, and each is rounded up once, at the end.
+- A need is "estimated" if, for some sex, two neighboring published bands differ in their low or high
+  rate, and a broad row or a guessed age with people of that sex reaches across the line between them.
+- A file of needs has its columns, separator, empty rows and names read as a tally's are, but a need
+  can have a name for a sum. Needs are listed in the order in which they first appear, as first spelled.
+- An amount can leave out the digits on one side of its point, as in .5 or 5., but can't have a sign, a
+  comma or an exponent. So 1.500 is one and a half, and 0,3 is refused.
+- A bad file of needs is refused even if the chart would be withheld.
 - No site's own counts are published, and nor is the number of estimated people in a figure. Site
   names, and whether a site was smoothed, are published whatever the threshold.
 - A withheld chart or a refused input leaves an existing `--out` file as it was. `--out` never
-  replaces a file that starts with a tally's header, whether or not it's an input. So an existing one
-  has to be readable.
+  replaces a file that starts with the header of tallies or of needs, whether or not it's an input, and
+  even without `--needs`. So an existing one has to be readable.
