@@ -2,8 +2,8 @@
 part proofs/tallies
 
 import csv
-import unicode
 import ./ages { Band }
+import ./sheet { cell, without_direction_marks }
 
 // More people than are alive. Keeping the total within this keeps all later arithmetic in range.
 pub const max_people = 10_000_000_000
@@ -89,6 +89,8 @@ pub fn Problem.message(self) -> Text {
 
 pub data BadLine { line: Int, problem: Problem }
 
+const required_columns: List<Text> = ["site", "sex", "age", "count"]
+
 // The keys of the names that spreadsheets give to a sum over sites.
 const sum_keys: List<Text> = [
   "total", "totals", "subtotal", "grand total", "sum", "all", "all sites",
@@ -139,7 +141,10 @@ pub fn Intake.add_csv(edit self, text: Str) {
   }
 
   {
-    var reader = read_header(text)
+    var reader = sheet.read_header(text, required_columns) catch sheet.MissingColumn(missing) {
+      fail BadLine { line: 1, problem: :missing_column(missing.name) }
+    }
+
     spec header = Header { columns: reader.names }
     spec separator = reader.separator_byte()
     spec table = csv.table_of(reader.remaining(), separator)
@@ -178,30 +183,7 @@ pub fn Intake.add_csv(edit self, text: Str) {
 }
 
 // True if `text` starts as a file of tallies does, even if its rows would be refused.
-pub fn has_header(text: Str) -> Bool {
-  _ = read_header(text) catch _ { return false }
-  true
-}
-
-// Returns a reader for the lines after the header.
-fn read_header(text: Str) -> csv.Reader {
-  claim if succeeds {
-    spec separator = csv.guess_separator(text)
-    spec table = csv.table_of(csv.without_bom(text, true), separator)
-    result.separator_byte() == separator
-      and not result.is_exact()
-      and table.size > 0
-      and csv.table_of(result.remaining(), separator) == table[1..]
-  }
-
-  var reader = csv.named_reader(text, csv.guess_separator(text))
-  reader.rename_columns(name => name.trim().lower_ascii())
-  for name in ["site", "sex", "age", "count"] {
-    if not reader.names.has(name) { fail BadLine { line: 1, problem: :missing_column(name) } }
-  }
-
-  reader
-}
+pub fn has_header(text: Str) -> Bool { sheet.has_header(text, required_columns) }
 
 // What one line of a file says. Sites whose names have the same `key` are one site.
 type Entry { name: Text, key: Text, sex: Sex, row: Row }
@@ -244,46 +226,15 @@ fn read_line(columns: [Text], cells: [Text]) -> Entry? {
     }
   }
 
-  site_at = position_of(columns, "site")
-  unmarked = without_direction_marks(cells[site_at])
-  if unmarked.is_blank() and every at, text in cells { at == site_at or text.is_blank() } {
-    return none
-  }
+  if sheet.is_empty_row(columns, cells, "site") { return none }
 
-  name = unicode.trim(unmarked)
-  key = site_key(name)
-  if key.is_empty() or name.chars.any(c => c.is_unsafe_to_print()) { fail Problem.no_site }
-  if sum_keys.has(key) { fail Problem.sum_as_site }
+  name = sheet.read_name(columns, cells, "site") else fail Problem.no_site
+  if sum_keys.has(name.key) { fail Problem.sum_as_site }
 
   sex = read_sex(cell(columns, cells, "sex")) else fail Problem.bad_sex
   band = Band.read(cell(columns, cells, "age")) else fail Problem.bad_age
   people = read_people(cell(columns, cells, "count")) else fail Problem.bad_count
-  Entry { name, key, sex, row: Row { ages: band, people } }
-}
-
-fn without_direction_marks(name: Str) -> Text {
-  unicode.split_where(name, c => is_direction_mark(c)).join("")
-}
-
-// Spreadsheets in Arabic, Persian or Urdu put these invisible characters in a cell.
-fn is_direction_mark(c: Char) -> Bool {
-  c is '\u{61c}' | '\u{200e}' | '\u{200f}' | '\u{202a}'..='\u{202e}' | '\u{2066}'..='\u{2069}'
-}
-
-// Names that read the same have the same key, or one site's rows could be counted twice.
-fn site_key(name: Str) -> Text {
-  visible = unicode.split_where(name, c => unicode.is_default_ignorable(c)).join("")
-  unicode.name_key(unicode.words(visible).join(" "))
-}
-
-fn cell(columns: [Text], cells: [Text], column: Str) -> Str {
-  from cells
-
-  unicode.trim(cells[position_of(columns, column)])
-}
-
-fn position_of(columns: [Text], column: Str) -> Size {
-  columns.find(column) else panic("the header was checked")
+  Entry { name: name.text, key: name.key, sex, row: Row { ages: band, people } }
 }
 
 fn read_sex(text: Str) -> Sex? {

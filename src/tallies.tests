@@ -1,4 +1,5 @@
 import random
+import unicode
 import ./helpers { band, random_camp, row }
 
 const header = "site,sex,age,count\n"
