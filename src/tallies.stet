@@ -237,7 +237,7 @@ fn read_line(columns: [Text], cells: [Text]) -> Entry? {
   Entry { name: name.text, key: name.key, sex, row: Row { ages: band, people } }
 }
 
-fn read_sex(text: Str) -> Sex? {
+pub fn read_sex(text: Str) -> Sex? {
   match text.lower_ascii() {
     "female" | "f" => :female
     "male" | "m" => :male

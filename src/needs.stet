@@ -1,0 +1,118 @@
+// What people of each sex and age need, and how that's read from CSV.
+import csv
+import ./ages { Band }
+import ./sheet { Name, cell }
+import ./tallies { Sex }
+
+const max_amount = 100_000
+const max_per = 1_000_000
+
+// An amount, in thousandths.
+pub type Amount = Int where 0 <= it <= 1000 * max_amount
+
+// How many people an amount is for.
+pub type Per = Int where 1 <= it <= max_per
+
+// One row of a need. Its sex is none if it's for all.
+pub data Ration { sex: Sex?, ages: Band, amount: Amount }
+
+fn Ration.overlaps(self, other: Ration) -> Bool {
+  (@sex is none or other.sex is none or @sex == other.sex) and @ages.overlaps(other.ages)
+}
+
+pub type Need {
+  pub readonly name: Text,
+  pub readonly per: Per,
+  pub readonly rations: List<Ration> = [],
+}
+
+fn Need.add(edit self, ration: Ration) {
+  if @rations.first_where(other => other.overlaps(ration)) is some(other) {
+    fail Problem.overlap(ration.ages, other.ages)
+  }
+
+  @rations.push(ration)
+}
+
+pub type Problem =
+  | bad_csv(csv.ErrorKind)
+  | missing_column(Text)
+  | no_rows
+  | no_name
+  | bad_sex
+  | bad_age
+  | bad_amount
+  | bad_per
+  | other_per(Per)
+  | overlap(Band, Band)
+
+pub fn Problem.message(self) -> Text {
+  match self {
+    :bad_csv(kind) => tallies.Problem.bad_csv(kind).message()
+    :missing_column(name) => tallies.Problem.missing_column(name).message()
+    :no_rows => "there are no needs after the header"
+    :no_name => "the need has to have a name, on one line"
+    :bad_sex => "the sex has to be female, male, f, m or all"
+    :bad_age => tallies.Problem.bad_age.message()
+    :bad_amount => "the amount has to be from 0 to {max_amount.with_commas()}, in digits, with at most three after a point"
+    :bad_per => "per has to be a whole number from 1 to {max_per.with_commas()}"
+    :other_per(earlier) => "per has to be {earlier}, as it is in this need's earlier rows"
+    :overlap(band, earlier) => "age {band.label()} overlaps age {earlier.label()}, which this need already has for the same sex"
+  }
+}
+
+pub data BadLine { line: Int, problem: Problem }
+
+const required_columns: List<Text> = ["need", "sex", "age", "amount", "per"]
+
+// True if `text` starts as a file of needs does, even if its rows would be refused.
+pub fn has_header(text: Str) -> Bool { sheet.has_header(text, required_columns) }
+
+// Returns the needs in the order in which they first appear, as they're first spelled.
+pub fn read_csv(text: Str) -> List<Need> {
+  var needs_by_key = Map<Text, Need>()
+  {
+    var reader = sheet.read_header(text, required_columns) catch sheet.MissingColumn(missing) {
+      fail BadLine { line: 1, problem: :missing_column(missing.name) }
+    }
+
+    while reader.next() {
+      if sheet.is_empty_row(reader.names, reader.row, "need") { continue }
+      add_line(edit needs_by_key, reader.names, reader.row) catch problem {
+        fail BadLine { line: reader.line, problem }
+      }
+    }
+  } catch csv.ParseError(e) {
+    fail BadLine { line: e.line, problem: :bad_csv(e.kind) }
+  }
+
+  if needs_by_key.is_empty() { fail BadLine { line: 1, problem: :no_rows } }
+  needs_by_key.values()
+}
+
+fn add_line(edit needs_by_key: Map<Text, Need>, columns: [Text], cells: [Text]) {
+  name = sheet.read_name(columns, cells, "need") else fail Problem.no_name
+  sex = read_sex_or_all(cell(columns, cells, "sex"))
+  band = Band.read(cell(columns, cells, "age")) else fail Problem.bad_age
+  amount = read_amount(cell(columns, cells, "amount")) else fail Problem.bad_amount
+  per = read_per(cell(columns, cells, "per")) else fail Problem.bad_per
+
+  edit need = needs_by_key.get_or_insert(name.key, Need { name: name.text, per })
+  if per != need.per { fail Problem.other_per(need.per) }
+  need.add(Ration { sex, ages: band, amount })
+}
+
+fn read_sex_or_all(text: Str) -> Sex? {
+  if text.equals_no_case_ascii("all") { return none }
+  sex = tallies.read_sex(text) else fail Problem.bad_sex
+  sex
+}
+
+fn read_amount(text: Str) -> Amount? {
+  (whole, after_point) = text.cut('.')
+  fraction = after_point else ""
+  if fraction.size > 3 or whole.size + fraction.size == 0 { return none }
+  Amount.of(try "{whole}{fraction.pad_end(3, '0')}".parse_digits(10))
+}
+
+fn read_per(text: Str) -> Per? { Per.of(try text.parse_digits(10)) }
