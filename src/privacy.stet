@@ -1,7 +1,7 @@
 // Merges bands until every count is large enough to publish.
 part proofs/privacy
 
-import ./ages { Band, Years }
+import ./ages { Age, Band, Years }
 import ./tallies { People, Sex }
 
 // The smallest count that may be published.
@@ -74,9 +74,9 @@ pub type Published { pub readonly threshold: Threshold, pub readonly cohorts: Li
   claim @cohorts.size > 0
   claim are_consecutive(@cohorts) and every cohort in @cohorts { cohort.spans_its_ages() }
 
-// Returns none if the chart has to be withheld. Going from the youngest, each band ends as soon as
-// it's large enough, which keeps as many bands as possible. A small remainder joins the last band.
-pub fn publish(cohorts: [Cohort], threshold: Threshold) -> Published? {
+// Returns none if the chart has to be withheld. The whole stretches between `cuts` are merged
+// first, by the rule that `merge` has for bands, and then the bands inside each resulting stretch.
+pub fn publish(cohorts: [Cohort], threshold: Threshold, cuts: [Age] = []) -> Published? {
   proved require are_consecutive(cohorts) and every cohort in cohorts { cohort.spans_its_ages() }
 
   // The chart is withheld only if even one band for all ages would be too small.
@@ -110,6 +110,31 @@ pub fn publish(cohorts: [Cohort], threshold: Threshold) -> Published? {
       every sex: Sex { has_denser_part(band, cohorts, sex) }
     }
   }
+
+  var merged = List<Cohort>(), start = 0
+  for at, cohort in cohorts {
+    if cuts.has(cohort.ages.first)
+        and are_enough(cohorts[start..at], threshold)
+        and are_enough(cohorts[at..], threshold) {
+      merged.append(try merge(cohorts[start..at], threshold))
+      start = at
+    }
+  }
+
+  merged.append(try merge(cohorts[start..], threshold))
+  proof each_stands_alone(merged)
+  Published { threshold, cohorts: merged }
+}
+
+fn are_enough(cohorts: [Cohort], threshold: Threshold) -> Bool {
+  cohorts.sum(c => c.female) >= threshold and cohorts.sum(c => c.male) >= threshold
+}
+
+// Going from the youngest, each band ends as soon as it's large enough, which keeps as many bands
+// as possible. A small remainder joins the last band. Returns none if there's no band for it to
+// join.
+fn merge(cohorts: [Cohort], threshold: Threshold) -> List<Cohort>? {
+  proved require are_consecutive(cohorts) and every cohort in cohorts { cohort.spans_its_ages() }
 
   var merged = List<Cohort>(), too_small: Cohort? = none
   for at, cohort in cohorts {
@@ -145,8 +170,7 @@ pub fn publish(cohorts: [Cohort], threshold: Threshold) -> Published? {
   }
 
   merged.push(top_band)
-  proof each_stands_alone(merged)
-  Published { threshold, cohorts: merged }
+  merged
 }
 
 fn join(younger: Cohort, older: Cohort) -> Cohort {
