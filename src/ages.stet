@@ -76,7 +76,17 @@ pub fn covers_every_age(bands: [Band]) -> Bool {
 pub fn read_bands(text: Str) -> Bands? {
   var starts = List<Age>()
   for word in text.split(',') { starts.push(try read_age(word)) }
+  starting_at(starts)
+}
 
+// Splits `bands` so that each of `cuts` starts one too.
+pub fn cut_at(bands: Bands, cuts: [Age]) -> Bands {
+  var starts = bands.map(band => band.first)
+  for cut in cuts { starts.push_unique(cut) }
+  starting_at(starts.sorted()) else panic("the starts rise from 0")
+}
+
+fn starting_at(starts: [Age]) -> Bands? {
   var bands = List<Band>()
   for at, first in starts {
     last = if starts.get(at + 1) is some(next) { next - 1 } else { max_age }

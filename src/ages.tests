@@ -31,3 +31,10 @@ test "common bands are given by their starting ages" {
 test "starting ages have to rise from 0" {
   expect read_bands(each("", "5,10", "0,5,5", "0,10,5", "0,0", "0,131", "0,,5", "0-4")) is none
 }
+
+test "cuts are added to the starts, in any order and however often" {
+  bands = read_bands("0,18,60") else panic("these rise from 0")
+  expect cut_at(bands, []) == bands
+  expect cut_at(bands, [130, 6, 0, 18, 5, 6]).map(band => band.label())
+    == ["0–4", "5", "6–17", "18–59", "60–129", "130+"]
+}

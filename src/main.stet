@@ -6,6 +6,7 @@ import io
 import system
 import ./ages
 import ./chart
+import ./needs { Need }
 import ./privacy { Threshold }
 import ./pyramid
 import ./report
@@ -18,6 +19,7 @@ data Options {
   out: cli.File?,  // save to this file instead of printing
   threshold: Threshold = 5,  // the smallest count that may be published
   bands: Text?,  // where the bands start, such as 0,5,12,18,60 (default: every 5 years up to 80)
+  needs: cli.File?,  // work out the needs in this CSV file of need, sex, age, amount and per
   title: Text = "Population by age and sex",  // the chart's heading
   text: Bool,  // write the figures as a plain table instead of SVG
 }
@@ -48,26 +50,48 @@ fn read_tallies(files: [cli.File]) -> Intake {
 fn add_file(edit intake: Intake, name: Str, contents: [u8]) {
   claim if succeeds { Intake.add_csv returned _ }
 
-  text = contents.utf8() else fail Failure.bad_input("{name}: this isn't UTF-8 text")
-  intake.add_csv(text) catch e {
-    fail Failure.bad_input("{name}: line {e.line}: {e.problem.message()}")
+  intake.add_csv(text_of(name, contents)) catch tallies.BadLine(e) {
+    fail bad_line(name, e.line, e.problem.message())
   }
+}
+
+fn read_needs(given: cli.File?) -> List<Need> {
+  file = given else return []
+  contents = io.reader(file.path()).read_all()
+  needs.read_csv(text_of(file.text(), contents)) catch needs.BadLine(e) {
+    fail bad_line(file.text(), e.line, e.problem.message())
+  }
+}
+
+fn text_of(name: Str, contents: [u8]) -> Str {
+  from contents
+
+  contents.utf8() else fail Failure.bad_input("{name}: this isn't UTF-8 text")
+}
+
+fn bad_line(name: Str, line: Int, message: Str) -> Failure {
+  :bad_input("{name}: line {line}: {message}")
 }
 
 // This goes by what's in the file. Its name can't tell whether it's being piped in, or was meant as
 // an input, as in `-o *.csv`.
-fn refuse_to_replace_tallies(out: cli.File) {
+fn refuse_to_replace_inputs(out: cli.File) {
   // Reading a pipe or a terminal would wait.
   if io.stat(out.path())?.kind != :file { return }
 
-  if tallies.has_header(io.read(out.path()).utf8_lossy()) {
+  text = io.read(out.path()).utf8_lossy()
+  if tallies.has_header(text) {
     fail Failure.bad_option("--out is a file of tallies, which would be lost")
+  }
+
+  if needs.has_header(text) {
+    fail Failure.bad_option("--out is a file of needs, which would be lost")
   }
 }
 
 fn run(options: Options) {
   // The chart is built from the sites that were read, with the threshold that was asked for.
-  claim before pyramid.build(given, _, threshold) {
+  claim before pyramid.build(given, _, threshold, _) {
     threshold == options.threshold and last Intake.sites returned found and identical(found, given)
   }
 
@@ -83,10 +107,11 @@ fn run(options: Options) {
 
   bands = ages.read_bands(options.bands else five_year_bands)
     else fail Failure.bad_option("--bands needs ages that rise from 0, such as 0,5,12,18,60")
-  if options.out is some(out) { refuse_to_replace_tallies(out) }
+  if options.out is some(out) { refuse_to_replace_inputs(out) }
 
+  wanted = read_needs(options.needs)
   sites = read_tallies(options.files).sites()
-  built = pyramid.build(sites, bands, options.threshold) else fail Failure.withheld
+  built = pyramid.build(sites, bands, options.threshold, wanted) else fail Failure.withheld
   output = if options.text { report.render(built) } else { chart.render(built, options.title) }
   io.save_or_print(options.out?.path(), add => add(output))
 }

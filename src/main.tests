@@ -346,3 +346,82 @@ test "direction marks don't hide that a row was sent twice" with scenarios {
     )
   })
 }
+
+const needs_header = "need,sex,age,amount,per\n"
+
+// Runs the tool with --text on these rows of needs, and on rows from the site North that are
+// written as "sex,age,count".
+fn plan(options: Str, camp: Str, needed: [Text]) -> CommandResult {
+  lines = camp.words().map(row => "North,{row}\n")
+  write_file("camp.csv", "site,sex,age,count\n{lines.join("")}")
+  write_file("needs.csv", "{needs_header}{needed.join("\n")}\n")
+  run_command("camp.csv --needs needs.csv --text {options}".trim())
+}
+
+test "a need's ages are added to the bands, and kept when small bands are merged" with scenarios {
+  with_tool(() => {
+    camp = """
+      f,0-4,30 f,5,3 f,6-9,20 f,10-11,9 f,12-14,12 f,15-19,15
+      m,0-4,28 m,5,6 m,6-9,22 m,10-11,4 m,12-14,13 m,15-19,16
+      """
+    expected = """
+      Age    Female  Male
+      0–5        33    34
+      6–11       29    26
+      12–14      12    13
+      15+        15    16
+      All        89    89
+
+      * partly estimated, ** mostly estimated
+
+      Whipple's index  Female        Male
+      North            not measured  not measured
+
+      """
+    expect plan("", camp, ["School places,all,6-11,1,1"]) == CommandResult { stdout: expected }
+  })
+}
+
+test "a bad row of needs is named, and exits with 1" with scenarios {
+  with_tool(() => {
+    camp = "f,0+,50 m,0+,50"
+    expect plan("", camp, ["School places,all,6-11,1,1", "school places,f,11-17,1,1"]) == refusal(
+      1,
+      "needs.csv: line 3: age 11–17 overlaps age 6–11, which this need already has for the same sex",
+    )
+    expect plan("", camp, ["Teachers,all,3-5,1,20", "Teachers,all,6-11,1,40"])
+      == refusal(1, "needs.csv: line 3: per has to be 20, as it is in this need's earlier rows")
+  })
+}
+
+test "needs that can't be read, or have no rows, exit with 1 and save nothing" with scenarios {
+  with_tool(() => {
+    write_file("latin", [u8(0xe9)])
+    write_file("empty", needs_header)
+    options = each("", " -o out", " -k 99")
+    expect run_command("north --needs west{options}") == refusal(1, "west: no such file or folder")
+    expect run_command("north --needs latin{options}") == refusal(1, "latin: this isn't UTF-8 text")
+    expect run_command("north --needs empty{options}")
+      == refusal(1, "empty: line 1: there are no needs after the header")
+    expect run_command("north --needs south{options}")
+      == refusal(1, "south: line 1: there's no column called need")
+    expect read_file("out") is none
+  })
+}
+
+test "--out doesn't replace needs, whether or not they're an input" with scenarios {
+  with_tool(() => {
+    contents = needs_header + each("Water,all,0+,15,1", "Water,everyone", "")
+    write_file("needs", contents)
+    expect run_command(each("north --needs needs -o ./needs", "north -o needs"))
+      == refusal(2, "--out is a file of needs, which would be lost")
+    expect read_file("needs") == contents
+  })
+}
+
+test "a withheld chart gives no needs" with scenarios {
+  with_tool(() => {
+    expect plan("", "f,0+,50 m,0+,4", ["Water,f,0+,15,1"])
+      == refusal(3, "the chart is withheld: even with all ages merged, a count is below 5")
+  })
+}

@@ -1,6 +1,6 @@
 // What people of each sex and age need, and how that's read from CSV.
 import csv
-import ./ages { Band }
+import ./ages { Age, Band }
 import ./sheet { Name, cell }
 import ./tallies { Sex }
 
@@ -32,6 +32,19 @@ fn Need.add(edit self, ration: Ration) {
   }
 
   @rations.push(ration)
+}
+
+// The ages at which a row starts, or that come just after one ends.
+pub fn cuts(needs: [Need]) -> List<Age> {
+  var found = Set<Age>()
+  for need in needs {
+    for ration in need.rations {
+      found.add(ration.ages.first)
+      if not ration.ages.is_open() { found.add(ration.ages.last + 1) }
+    }
+  }
+
+  found.keys()
 }
 
 pub type Problem =

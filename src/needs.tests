@@ -109,3 +109,8 @@ test "a file of needs has every column, and at least one row" {
   expect read_csv("") fails BadLine { line: 1, problem: :missing_column("need") }
   expect problem_in(each("", "\n\n", ",,,,\n")) == BadLine { line: 1, problem: :no_rows }
 }
+
+test "each row makes a cut at its first age, and after its last unless that's 130" {
+  read = read_csv(header + "A,f,6-11,1,1\nA,m,12,0,1\nB,all,60+,1,1\nC,m,70-130,1,1\nD,f,3-129,1,1")
+  expect cuts(read).sorted() == [3, 6, 12, 13, 60, 70, 130]
+}

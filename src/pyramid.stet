@@ -4,6 +4,7 @@ part proofs/pyramid
 import ./ages { Band, Bands }
 import ./certainty { Certainty, Evidence, is_settled_at }
 import ./heaping { Finding }
+import ./needs { Need }
 import ./privacy { Cohort, Published, Threshold }
 import ./redistribution { is_run_of, placed_in }
 import ./tallies { Sex, Site }
@@ -31,7 +32,12 @@ pub fn SiteQuality.heaping(self, sex: Sex) -> Finding? {
 }
 
 // Returns none if the chart has to be withheld.
-pub fn build(sites: [Site], bands: Bands, threshold: Threshold) -> Pyramid? {
+pub fn build(
+  sites: [Site],
+  asked_bands: Bands,
+  threshold: Threshold,
+  wanted: [Need] = [],
+) -> Pyramid? {
   claim (result is none)
     == (recorded(sites, :female) < threshold or recorded(sites, :male) < threshold)
   claim if result is some(pyramid) {
@@ -43,7 +49,8 @@ pub fn build(sites: [Site], bands: Bands, threshold: Threshold) -> Pyramid? {
   // The top of the chart depends on the common bands alone, and not on anyone's age.
   claim if result is some(pyramid) {
     spec shown = pyramid.published.cohorts
-    shown[shown.size - 1].top() == max(90, bands[bands.size - 1].first + 10)
+    spec common = ages.cut_at(asked_bands, needs.cuts(wanted))
+    shown[shown.size - 1].top() == max(90, common[common.size - 1].first + 10)
   }
 
   // A published band, or a run of them, has everyone whose row puts them there, and nobody whose
@@ -92,6 +99,8 @@ pub fn build(sites: [Site], bands: Bands, threshold: Threshold) -> Pyramid? {
     }
   }
 
+  cuts = needs.cuts(wanted)
+  bands = ages.cut_at(asked_bands, cuts)
   female = common_counts(sites, :female, bands)
   male = common_counts(sites, :male, bands)
   var cohorts = List<Cohort>()
@@ -108,7 +117,7 @@ pub fn build(sites: [Site], bands: Bands, threshold: Threshold) -> Pyramid? {
 
   proof cohorts_match_counts(cohorts, bands, female, :female)
   proof cohorts_match_counts(cohorts, bands, male, :male)
-  published = try privacy.publish(cohorts, threshold)
+  published = try privacy.publish(cohorts, threshold, cuts)
   Pyramid {
     published,
     sites: sites.map(site => quality_of(site, threshold)),

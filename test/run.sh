@@ -50,6 +50,17 @@ for original in in export unreadable; do
   done
 done
 
+# So is a file of needs.
+printf 'Per;Need;sex;age;amount\r\n1;Water;all;0+;15\r\n' > original
+cp original needs
+ln -sf needs link
+ln -f needs second-name
+for name in needs link second-name; do
+  expect_exit 2 "$PROGRAM" in --needs needs -o "$name"
+  expect_exit 2 "$PROGRAM" in -o "$name"
+  cmp original "$name"
+done
+
 # An earlier result can be replaced, and a stream can be written to.
 "$PROGRAM" in --text > table
 for earlier in saved table; do
