@@ -37,12 +37,15 @@ pub fn Evidence.new(sites: [Site], sex: Sex) -> Evidence {
   Evidence { rows }
 }
 
+// True if a broad row or a guessed age reaches across one of the ends of `span`.
+pub fn Evidence.leaves_open(self, span: Band) -> Bool { @rows.any(row => is_divided_by(row, span)) }
+
 // Grades the figure `people`, which is published for `band`. It's an estimate if it depends on how
 // a row was divided, so merging the bands that a row was divided among makes it exact again.
 pub fn Evidence.grade(self, band: Band, people: Size) -> Certainty {
   claim (result is :counted) == @settles(band)
 
-  if not @rows.any(row => is_divided_by(row, band)) { return :counted }
+  if not @leaves_open(band) { return :counted }
 
   certain = @rows.sum(row => if band.contains(row.ages) { row.people } else { 0 })
   if 2 * certain >= people { :partly_estimated } else { :mostly_estimated }

@@ -16,6 +16,10 @@ pub type Per = Int where 1 <= it <= max_per
 // One row of a need. Its sex is none if it's for all.
 pub data Ration { sex: Sex?, ages: Band, amount: Amount }
 
+fn Ration.is_for(self, sex: Sex, age: Int) -> Bool {
+  @ages.has(age) and (@sex is none or @sex == sex)
+}
+
 fn Ration.overlaps(self, other: Ration) -> Bool {
   (@sex is none or other.sex is none or @sex == other.sex) and @ages.overlaps(other.ages)
 }
@@ -33,6 +37,28 @@ fn Need.add(edit self, ration: Ration) {
 
   @rations.push(ration)
 }
+
+// A person's rate. Every rate of a need is over the same `per`, so it's kept as just an amount.
+pub fn Need.rate(self, sex: Sex, age: Int) -> Amount {
+  @rations.first_where(ration => ration.is_for(sex, age))?.amount else 0
+}
+
+// The least and the most that any age in a band gets.
+pub data Rates { low: Amount, high: Amount }
+
+pub fn Need.rates_in(self, band: Band, sex: Sex) -> Rates {
+  var low = @rate(sex, band.first), high = low
+  for age in band.first + 1..band.last + 1 {
+    rate = @rate(sex, age)
+    low = min(low, rate)
+    high = max(high, rate)
+  }
+
+  Rates { low, high }
+}
+
+// Turns a sum of people's rates into a whole number.
+pub fn Need.round_up(self, sum: Int) -> Int { sum.ceil_div(1000 * @per) }
 
 // The ages at which a row starts, or that come just after one ends.
 pub fn cuts(needs: [Need]) -> List<Age> {

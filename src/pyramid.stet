@@ -5,6 +5,7 @@ import ./ages { Band, Bands }
 import ./certainty { Certainty, Evidence, is_settled_at }
 import ./heaping { Finding }
 import ./needs { Need }
+import ./planning { Requirement }
 import ./privacy { Cohort, Published, Threshold }
 import ./redistribution { is_run_of, placed_in }
 import ./tallies { Sex, Site }
@@ -12,6 +13,7 @@ import ./tallies { Sex, Site }
 pub type Pyramid {
   pub readonly published: Published,
   pub readonly sites: List<SiteQuality>,
+  pub readonly requirements: List<Requirement>,
   female_grades: List<Certainty>,
   male_grades: List<Certainty>,
 }
@@ -121,6 +123,7 @@ pub fn build(
   Pyramid {
     published,
     sites: sites.map(site => quality_of(site, threshold)),
+    requirements: planning.work_out(wanted, published.cohorts, sites),
     female_grades: grades(published, sites, :female),
     male_grades: grades(published, sites, :male),
   }
@@ -230,6 +233,15 @@ pub proof fn holds_only_what_is_shown(one: Pyramid, other: Pyramid) {
       site.heaping(sex)?.index == twin.heaping(sex)?.index
         and site.heaping(sex)?.is_smoothed == twin.heaping(sex)?.is_smoothed
     }
+  }
+
+  require one.requirements.size == other.requirements.size
+  require every at, shown in one.requirements {
+    spec twin = other.requirements[at]
+    shown.name == twin.name
+      and shown.low == twin.low
+      and shown.high == twin.high
+      and shown.basis == twin.basis
   }
 
   claim identical(one, other)

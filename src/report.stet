@@ -2,13 +2,17 @@
 import unicode
 import ./certainty { Certainty }
 import ./heaping
+import ./planning { Requirement }
 import ./pyramid { Pyramid }
 
 pub fn render(pyramid: Pyramid) -> Text {
   key = Certainty.all
     .filter(grade => grade != :counted)
     .map(grade => "{grade.mark} {grade.meaning}")
-  "{counts_table(pyramid)}\n{key.join(", ")}\n\n{heaping_table(pyramid)}"
+  var text = "{counts_table(pyramid)}\n{key.join(", ")}\n\n{heaping_table(pyramid)}"
+  if not pyramid.requirements.is_empty() { text.add("\n{needs_table(pyramid.requirements)}") }
+  if planning.range_note(pyramid.requirements) is some(note) { text.add("\n{note}\n") }
+  text
 }
 
 fn counts_table(pyramid: Pyramid) -> Text {
@@ -28,4 +32,10 @@ fn heaping_table(pyramid: Pyramid) -> Text {
   }
 
   unicode.format_table(rows, [:left, :left, :left])
+}
+
+fn needs_table(requirements: [Requirement]) -> Text {
+  var rows: List<List<Text>> = [["Need", "Amount", "Basis"]]
+  for shown in requirements { rows.push([shown.name, shown.amount(), shown.basis.name]) }
+  unicode.format_table(rows, [:left, :right, :left])
 }
