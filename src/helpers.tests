@@ -1,6 +1,7 @@
 // Short ways to write bands and rows in tests, and random camps.
 import random
 import ./ages { Band, Bands }
+import ./needs { Need }
 import ./tallies { People, Row, Site }
 
 pub fn band(text: Str) -> Band { Band.read(text) else panic("the test's band is valid") }
@@ -53,6 +54,32 @@ pub fn random_camp(seed: u32) -> List<Site> {
   }
 
   sites
+}
+
+// Reads rows that are written as "need,sex,age,amount,per".
+pub fn needs_in(rows: [Text]) -> List<Need> {
+  needs.read_csv("need,sex,age,amount,per\n{rows.join("\n")}")
+}
+
+// Needs whose rows leave gaps, and often have the same amount as the row beside them.
+pub fn random_needs(seed: u32) -> List<Need> {
+  var rng = random.new(~seed), rows = List<Text>()
+  for at in 0..=rng.below(3) {
+    per = [1, 1, 7, 40, 1_000_000][rng.below(5)]
+    widest = [6, 25, 131][rng.below(3)]
+    sexes: List<Text> = if rng.below(2) == 0 { ["all"] } else { ["f", "m"] }
+    for sex in sexes {
+      var first = rng.below(2) * rng.below(20)
+      while first <= ages.max_age {
+        last = min(first + rng.below(widest), ages.max_age)
+        amount = ["0", "0.001", "0.45", "1", "1", "1", "100000"][rng.below(7)]
+        rows.push("Need {at},{sex},{first}-{last},{amount},{per}")
+        first = last + 1 + rng.below(2) * rng.below(60)
+      }
+    }
+  }
+
+  needs_in(rows)
 }
 
 pub table Scheme | starts: Str {

@@ -1,4 +1,4 @@
-import ./helpers { Scheme, SmallThreshold, bands, random_camp, row, site }
+import ./helpers { Scheme, SmallThreshold, bands, random_camp, random_needs, row, site }
 import ./tallies { Row }
 
 // Checks a figure against the rows as the sites wrote them.
@@ -24,9 +24,16 @@ fn check_figure(rows: [Row], band: Band, people: Int, grade: Certainty) {
 }
 
 test "any camp's chart keeps the rules" (seed: u32, scheme: Scheme, threshold: SmallThreshold) {
-  sites = random_camp(seed)
+  check_chart(random_camp(seed), scheme, threshold, [])
+}
+
+test "it keeps them with any needs too" (seed: u32, scheme: Scheme, threshold: SmallThreshold) {
+  check_chart(random_camp(seed), scheme, threshold, random_needs(seed))
+}
+
+fn check_chart(sites: [Site], scheme: Scheme, threshold: Threshold, wanted: [Need]) {
   totals = Sex.all.map(sex => sites.sum(site => site.rows(sex).sum(row => row.people)))
-  built = build(sites, bands(scheme.starts), threshold)
+  built = build(sites, bands(scheme.starts), threshold, wanted)
   expect (built is none) == totals.any(total => total < threshold)
   chart = built else return
 

@@ -1,4 +1,6 @@
-import ./helpers { Scheme, SmallThreshold, amid_all_ages, bands, random_camp, row, site }
+import ./helpers {
+  Scheme, SmallThreshold, amid_all_ages, bands, random_camp, random_needs, row, site,
+}
 
 // A line's cells, which have at least two spaces between them.
 fn cells(line: Str) -> List<Text> {
@@ -34,6 +36,24 @@ test "any camp's table has its figures, each under its sex" (
 
   expect render(built).lines().filter(line => not line.is_empty()).map(line => cells(line))
     == expected
+}
+
+test "any camp's table ends with its needs, and explains a range just if there is one" (
+  seed: u32,
+  scheme: Scheme,
+) {
+  built = pyramid.build(random_camp(seed), bands(scheme.starts), 5, random_needs(seed)) else return
+  var expected: List<List<Text>> = [[], ["Need", "Amount", "Basis"]]
+  for shown in built.requirements {
+    amount: List<Int> = if shown.high > shown.low { [shown.low, shown.high] } else { [shown.low] }
+    expected.push([shown.name, amount.map(n => n.with_commas()).join("–"), "{shown.basis.name}"])
+  }
+
+  if built.requirements.any(shown => shown.high > shown.low) {
+    expected.extend([[], ["A range means that ages were merged for privacy."]])
+  }
+
+  expect render(built).lines().last_items(expected.size).map(line => cells(line)) == expected
 }
 
 type Women = Int where 30 <= it <= 150
