@@ -3,6 +3,7 @@ import markup
 import unicode
 import ./certainty { Certainty }
 import ./heaping
+import ./planning { Requirement }
 import ./pyramid { Pyramid }
 import ./scale { Scale }
 import ./tallies { Sex }
@@ -15,6 +16,7 @@ const half_gutter = 32
 const line_height = 20
 const min_year_height = 7
 const min_bar_height = 16
+const max_digit_width = 9
 
 const ink = "#22303c"
 const soft_ink = "#5b6975"
@@ -42,6 +44,7 @@ pub fn render(pyramid: Pyramid, title: Str) -> Text {
   page.add_heading(pyramid, title)
   page.add_bars(pyramid)
   page.add_legend()
+  if not pyramid.requirements.is_empty() { page.add_needs_table(pyramid.requirements) }
   page.add_notes(pyramid)
   page.add_heaping_table(pyramid)
 
@@ -184,6 +187,55 @@ fn Page.add_section(edit self, heading: Str) {
 fn Page.add_note(edit self, note: Str) {
   @y += line_height
   @add_text(margin, @y, note, Style { color: soft_ink })
+}
+
+fn Page.add_needs_table(edit self, requirements: [Requirement]) {
+  basis_x = Side.right.table_x
+  amount_end = basis_x - 30
+  longest =
+    requirements.map(shown => shown.amount().char_count()).max() else panic("there's a need")
+  name_width = amount_end - max_digit_width * longest - 20 - margin
+
+  @add_section("Need")
+  @add_text(amount_end, @y, "Amount", Style { anchor: "end", weight: "bold" })
+  @add_text(basis_x, @y, "Basis", Style { weight: "bold" })
+
+  // A few characters are many times as wide as a letter, and only this keeps those in their column.
+  @shapes.push("""
+    <clipPath id="need-names"><rect width="{margin + name_width + 10}" height="100%"/></clipPath>
+
+    """)
+  for shown in requirements {
+    @y += line_height
+    @add_need_name(shown.name, name_width)
+    @add_text(amount_end, @y, shown.amount(), Style { anchor: "end" })
+    @add_text(basis_x, @y, shown.basis.name, Style {})
+  }
+
+  if planning.range_note(requirements) is some(note) {
+    @y += 6
+    @add_note(note)
+  }
+}
+
+// A fitted size is only a guess, so a name that wide letters could make too long is given a length.
+fn Page.add_need_name(edit self, name: Str, width: Int) {
+  size = fitted_size(name, 13, width)
+  widest = size * unicode.display_width(name)
+  length = min(widest / 2, width)  // An average letter is half as wide as the widest.
+  @shapes.push(
+    if widest <= width {
+      """
+        <text x="{margin}" y="{@y}" font-size="{size}" text-anchor="start" fill="{ink}" clip-path="url(#need-names)">{name}</text>
+
+        """
+    } else {
+      """
+        <text x="{margin}" y="{@y}" font-size="{size}" text-anchor="start" fill="{ink}" clip-path="url(#need-names)" textLength="{length}" lengthAdjust="spacingAndGlyphs">{name}</text>
+
+        """
+    }
+  )
 }
 
 fn Page.add_notes(edit self, pyramid: Pyramid) {

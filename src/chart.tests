@@ -1,5 +1,5 @@
 import random
-import ./helpers { Scheme, SmallThreshold, bands, random_camp, row, site }
+import ./helpers { Scheme, SmallThreshold, bands, needs_in, random_camp, random_needs, row, site }
 import ./report
 import ./picture { Picture, Rect, Words }
 import ./tallies { Row, Site }
@@ -217,4 +217,52 @@ test "the picture has these words and no others" {
       "Measuring it takes 30 people aged 23 to 62, recorded in single years.",
       "It's withheld unless at least 5 of them gave a round age and at least 5 didn't.",
     ].join("|")
+}
+
+test "any camp's needs are just below the key, as they are in the table" (
+  seed: u32,
+  scheme: Scheme,
+  threshold: SmallThreshold,
+) {
+  wanted = random_needs(seed)
+  built = pyramid.build(random_camp(seed), bands(scheme.starts), threshold, wanted) else return
+  picture = Picture.read(render(built, "Camp"))
+  for sex in Sex.all { check_side(picture, built, sex) }
+  expect picture.is_within_its_page()
+
+  printed = report.render(built).lines().filter(line => not line.is_empty()).map(line => "{line}")
+  heading = printed.find_where(line => line.starts_with("Need")) else panic("there are needs")
+  below_key = picture.lines_between("** mostly estimated", "Reading this chart")[1..]
+  expect below_key.map(line => line.map(words => words.text).join(" "))
+    == printed[heading..].map(line => line.words().list().join(" "))
+  for line in below_key[..=wanted.size] {
+    expect line.map(words => (words.x, words.anchor)) == below_key[0].map(w => (w.x, w.anchor))
+  }
+}
+
+fn drawn_with_needs(needed: [Text]) -> Text {
+  camp = [site([row("30", 9_999_999_995)], [row("30", 5)])]
+  render(
+    pyramid.build(camp, bands("0"), 5, needs_in(needed)) else panic("there are enough"),
+    "Camp",
+  )
+}
+
+test "a long name never runs into its amount" {
+  name = "W".repeat(each(2, 16, 17, 30, 42, 43, 60, 200, 5000))
+  (amount, shown) = each(("0", "0"), ("100000", "999,990,000,000,000–1,000,000,000,000,000"))
+  younger = if amount == "0" { "0" } else { "99999" }
+  picture =
+    Picture.read(drawn_with_needs(["{name},all,0-9,{younger},1", "{name},all,10+,{amount},1"]))
+  [_, figure, _] = picture.lines_between(name, "Reading this chart")[0] else panic("it has 3 cells")
+  expect figure.text == shown and figure.anchor == "end"
+
+  // No common font's digits are wider than two thirds of its size.
+  figure_start = figure.x - F64(shown.char_count()) * 13 * 2 / 3
+  expect picture.furthest_end(name) < picture.clipped_at(name) < figure_start
+}
+
+test "a need's name can't inject markup" {
+  svg = drawn_with_needs(["<script> & {"x".repeat(each(1, 99))},all,0+,1,1"])
+  expect svg.contains("&lt;script&gt; &amp; x") and not svg.contains("<script")
 }

@@ -106,3 +106,38 @@ pub fn Picture.cell(self, row: Str, column: Str) -> Text {
   [found] = @words.filter(words => words.x == x and words.y == y) else panic("a cell has one text")
   found.text
 }
+
+// The texts on each line, from the one with `first` to the one before `next`.
+pub fn Picture.lines_between(self, first: Str, next: Str) -> List<List<Words>> {
+  (top, bottom) = (@find(first).y, @find(next).y)
+  var lines = List<List<Words>>()
+  for words in @words.filter(words => top <= words.y < bottom).sorted_by(w => (w.y, w.x)) {
+    if lines.last()?.first()?.y != words.y { lines.push([]) }
+    lines[lines.size - 1].push(words)
+  }
+
+  lines
+}
+
+fn Picture.tag_of(self, text: Str) -> Text {
+  @tags.first_where(tag => tag.ends_with(">{text}</text>")) else panic("it should say {text}")
+}
+
+// Where `text` ends, if each of its characters is as wide as its font is high.
+pub fn Picture.furthest_end(self, text: Str) -> F64 {
+  tag = @tag_of(text)
+  number(tag, "x")
+    + if tag.contains(" textLength=") {
+      number(tag, "textLength")
+    } else {
+      number(tag, "font-size") * F64(text.char_count())
+    }
+}
+
+// Where `text` is cut off, however wide its characters are.
+pub fn Picture.clipped_at(self, text: Str) -> F64 {
+  id = after(attribute(@tag_of(text), "clip-path"), "#").trim_suffix(")")
+  [clip] = @tags.filter(tag => tag.starts_with("<clipPath id=\"{id}\""))
+    else panic("a clip is defined once")
+  number(clip, "width")
+}
