@@ -113,15 +113,28 @@ pub fn publish(cohorts: [Cohort], threshold: Threshold, cuts: [Age] = []) -> Pub
 
   var merged = List<Cohort>(), start = 0
   for at, cohort in cohorts {
+    invariant 0 <= start <= at
+    invariant every done in merged { done.female >= threshold and done.male >= threshold }
+    invariant start == 0 or are_enough(cohorts[start..], threshold)
+    invariant merged.sum(c => c.female) == cohorts[..start].sum(c => c.female)
+    invariant merged.sum(c => c.male) == cohorts[..start].sum(c => c.male)
+    invariant merged.sum(c => c.years) == cohorts[..start].sum(c => c.years)
+    invariant is_merging(merged, cohorts[..start])
+
     if cuts.has(cohort.ages.first)
         and are_enough(cohorts[start..at], threshold)
         and are_enough(cohorts[at..], threshold) {
-      merged.append(try merge(cohorts[start..at], threshold))
+      stretch = try merge(cohorts[start..at], threshold)
+      proof take_stretch(merged, stretch, cohorts, start, at)
+      merged.append(stretch)
       start = at
     }
   }
 
-  merged.append(try merge(cohorts[start..], threshold))
+  last_stretch = try merge(cohorts[start..], threshold)
+  proof take_stretch(merged, last_stretch, cohorts, start, cohorts.size)
+  merged.append(last_stretch)
+  prove is_merging(merged, cohorts)
   proof each_stands_alone(merged)
   Published { threshold, cohorts: merged }
 }
@@ -135,6 +148,17 @@ fn are_enough(cohorts: [Cohort], threshold: Threshold) -> Bool {
 // join.
 fn merge(cohorts: [Cohort], threshold: Threshold) -> List<Cohort>? {
   proved require are_consecutive(cohorts) and every cohort in cohorts { cohort.spans_its_ages() }
+
+  claim (result is none)
+    == (cohorts.sum(c => c.female) < threshold or cohorts.sum(c => c.male) < threshold)
+  claim if result is some(bands) {
+    bands.size > 0
+      and (every band in bands { band.female >= threshold and band.male >= threshold })
+      and bands.sum(c => c.female) == cohorts.sum(c => c.female)
+      and bands.sum(c => c.male) == cohorts.sum(c => c.male)
+      and bands.sum(c => c.years) == cohorts.sum(c => c.years)
+      and is_merging(bands, cohorts)
+  }
 
   var merged = List<Cohort>(), too_small: Cohort? = none
   for at, cohort in cohorts {

@@ -1,5 +1,6 @@
 // The horizontal scale. A bar's length is its people per year of age, and its height is its years,
 // so its area is its people.
+import ./ages { Age }
 import ./privacy { Cohort, Threshold }
 import ./tallies { Sex }
 
@@ -57,9 +58,15 @@ pub fn Scale.bar_length(self, cohort: Cohort, sex: Sex) -> Int {
 
 // On any scale, a published bar is no longer than the longest of the bands that were merged into
 // it.
-pub proof fn merging_never_inflates(scale: Scale, parts: [Cohort], threshold: Threshold, sex: Sex) {
+pub proof fn merging_never_inflates(
+  scale: Scale,
+  parts: [Cohort],
+  threshold: Threshold,
+  cuts: [Age],
+  sex: Sex,
+) {
   require privacy.are_consecutive(parts), every part in parts { part.spans_its_ages() }
-  claim if privacy.publish(parts, threshold) returns some(published) {
+  claim if privacy.publish(parts, threshold, cuts) returns some(published) {
     every merged in published.cohorts {
       any part in parts {
         merged.ages.contains(part.ages)

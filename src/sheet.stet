@@ -13,6 +13,7 @@ pub fn has_header(text: Str, required: [Text]) -> Bool {
 // Returns a reader for the lines after the header.
 pub fn read_header(text: Str, required: [Text]) -> csv.Reader {
   from text
+  require not required.is_empty()
 
   claim if succeeds {
     spec separator = csv.guess_separator(text)
@@ -29,6 +30,7 @@ pub fn read_header(text: Str, required: [Text]) -> csv.Reader {
     if not reader.names.has(name) { fail MissingColumn { name } }
   }
 
+  prove reader.names.has(required[0])
   reader
 }
 

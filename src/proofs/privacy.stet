@@ -1,4 +1,5 @@
-// Why `publish` keeps its claims. It only ever takes the next band, or joins its last two.
+// Why `publish` keeps its claims. It only ever takes the next band, joins its last two, or takes a
+// stretch that was merged in that way.
 part of privacy
 
 spec fn with_rest(merged: [Cohort], rest: Cohort?) -> [Cohort] {
@@ -22,6 +23,15 @@ proof fn take_next(merged: [Cohort], parts: [Cohort], at: Int) {
   claim is_merging(merged + [parts[at]], parts[..at + 1])
 
   prove keeps_people_in_place(merged + [parts[at]], parts[..at] + [parts[at]])
+}
+
+proof fn take_stretch(merged: [Cohort], stretch: [Cohort], parts: [Cohort], start: Int, end: Int) {
+  require 0 <= start <= end <= parts.size, are_consecutive(parts)
+  require is_merging(merged, parts[..start]), is_merging(stretch, parts[start..end])
+  claim is_merging(merged + stretch, parts[..end])
+
+  prove parts[..end] == parts[..start] + parts[start..end]
+  prove keeps_people_in_place(merged + stretch, parts[..start] + parts[start..end])
 }
 
 proof fn join_last(
