@@ -81,12 +81,27 @@ pub fn read_bands(text: Str) -> Bands? {
 
 // Splits `bands` so that each of `cuts` starts one too.
 pub fn cut_at(bands: Bands, cuts: [Age]) -> Bands {
+  claim every age: Age {
+    result.any(band => band.first == age) == (bands.any(band => band.first == age) or cuts.has(age))
+  }
+
   var starts = bands.map(band => band.first)
-  for cut in cuts { starts.push_unique(cut) }
+  for at, cut in cuts {
+    invariant every age: Age {
+      starts.has(age) == (bands.any(band => band.first == age) or cuts[..at].has(age))
+    }
+
+    starts.push_unique(cut)
+  }
+
   starting_at(starts.sorted()) else panic("the starts rise from 0")
 }
 
 fn starting_at(starts: [Age]) -> Bands? {
+  claim if result is some(made) {
+    made.size == starts.size and every at, band in made { band.first == starts[at] }
+  }
+
   var bands = List<Band>()
   for at, first in starts {
     last = if starts.get(at + 1) is some(next) { next - 1 } else { max_age }

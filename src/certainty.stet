@@ -38,7 +38,11 @@ pub fn Evidence.new(sites: [Site], sex: Sex) -> Evidence {
 }
 
 // True if a broad row or a guessed age reaches across one of the ends of `span`.
-pub fn Evidence.leaves_open(self, span: Band) -> Bool { @rows.any(row => is_divided_by(row, span)) }
+pub fn Evidence.leaves_open(self, span: Band) -> Bool {
+  claim result == not @settles(span)
+
+  @rows.any(row => is_divided_by(row, span))
+}
 
 // Grades the figure `people`, which is published for `band`. It's an estimate if it depends on how
 // a row was divided, so merging the bands that a row was divided among makes it exact again.

@@ -95,6 +95,11 @@ fn run(options: Options) {
     threshold == options.threshold and last Intake.sites returned found and identical(found, given)
   }
 
+  // It has the needs that were read, and a bad file of them is never passed over.
+  claim before pyramid.build(_, _, _, given) {
+    last read_needs returned found and identical(found, given) and needs.read_csv never failed
+  }
+
   // Nothing is printed or saved for a withheld chart or a refused input, and there's no other way
   // out.
   claim before io.save_or_print(_, _) {

@@ -29,6 +29,10 @@ pub type Need {
   pub readonly per: Per,
   pub readonly rations: List<Ration> = [],
 }
+  // Nobody has two rates.
+  claim every later in 0..@rations.size {
+    every earlier in 0..later { not @rations[earlier].overlaps(@rations[later]) }
+  }
 
 fn Need.add(edit self, ration: Ration) {
   if @rations.first_where(other => other.overlaps(ration)) is some(other) {
@@ -40,13 +44,30 @@ fn Need.add(edit self, ration: Ration) {
 
 // A person's rate. Every rate of a need is over the same `per`, so it's kept as just an amount.
 pub fn Need.rate(self, sex: Sex, age: Int) -> Amount {
+  claim every ration in @rations {
+    if ration.is_for(sex, age) { result == ration.amount }
+  }
+
+  claim result == 0 or any ration in @rations { ration.is_for(sex, age) }
+
   @rations.first_where(ration => ration.is_for(sex, age))?.amount else 0
+}
+
+// The sum of the rates of people who have these ages.
+pub spec fn Need.given_to(self, people: [Age], sex: Sex) -> Int {
+  people.sum(age => @rate(sex, age))
 }
 
 // The least and the most that any age in a band gets.
 pub data Rates { low: Amount, high: Amount }
 
 pub fn Need.rates_in(self, band: Band, sex: Sex) -> Rates {
+  claim never panics
+  claim terminates
+  claim every age in band.first..=band.last { result.low <= @rate(sex, age) <= result.high }
+  claim any age in band.first..=band.last { result.low == @rate(sex, age) }
+  claim any age in band.first..=band.last { result.high == @rate(sex, age) }
+
   var low = @rate(sex, band.first), high = low
   for age in band.first + 1..band.last + 1 {
     rate = @rate(sex, age)
@@ -58,10 +79,24 @@ pub fn Need.rates_in(self, band: Band, sex: Sex) -> Rates {
 }
 
 // Turns a sum of people's rates into a whole number.
-pub fn Need.round_up(self, sum: Int) -> Int { sum.ceil_div(1000 * @per) }
+pub fn Need.round_up(self, sum: Int) -> Int {
+  claim @rounds_up_to(sum, result)
+
+  sum.ceil_div(1000 * @per)
+}
+
+pub spec fn Need.rounds_up_to(self, sum: Int, whole: Int) -> Bool {
+  (whole - 1) * 1000 * @per < sum <= whole * 1000 * @per
+}
 
 // The ages at which a row starts, or that come just after one ends.
 pub fn cuts(needs: [Need]) -> List<Age> {
+  claim every age: Age {
+    result.has(age) == any need in needs {
+      any ration in need.rations { age == ration.ages.first or age == ration.ages.last + 1 }
+    }
+  }
+
   var found = Set<Age>()
   for need in needs {
     for ration in need.rations {

@@ -1,11 +1,11 @@
 // Turns the sites' tallies into everything that may be published about them.
 part proofs/pyramid
 
-import ./ages { Band, Bands }
+import ./ages { Age, Band, Bands }
 import ./certainty { Certainty, Evidence, is_settled_at }
 import ./heaping { Finding }
 import ./needs { Need }
-import ./planning { Requirement }
+import ./planning { Requirement, is_counted }
 import ./privacy { Cohort, Published, Threshold }
 import ./redistribution { is_run_of, placed_in }
 import ./tallies { Sex, Site }
@@ -98,6 +98,29 @@ pub fn build(
         (pyramid.sites[at].heaping(sex)?.index is not none)
           == heaping.has_no_small_count(site.rows(sex), threshold)
       }
+    }
+  }
+
+  // A run of published bands has just what the sites recorded, if nothing reaches across its ends.
+  claim if result is some(pyramid) {
+    spec shown = pyramid.published.cohorts
+    every span: Band {
+      every sex: Sex {
+        if privacy.is_whole(span, shown) and is_settled_at(span, sites, sex) {
+          is_exact(privacy.people_in(span, shown, sex), span, sites, sex)
+        }
+      }
+    }
+  }
+
+  // Each amount comes from its need and the published figures alone. It's counted just when nothing
+  // reaches across a line at which its rates change.
+  claim if result is some(pyramid) {
+    spec shown = pyramid.published.cohorts
+    pyramid.requirements.size == wanted.size and every at, need in wanted {
+      pyramid.requirements[at].follows_from(need, shown)
+        and (pyramid.requirements[at].basis is :counted)
+          == (is_counted(need, shown, sites, :female) and is_counted(need, shown, sites, :male))
     }
   }
 
@@ -245,4 +268,46 @@ pub proof fn holds_only_what_is_shown(one: Pyramid, other: Pyramid) {
   }
 
   claim identical(one, other)
+}
+
+// True if `people` could be the ages of everyone of this sex, one for each person: a span has as
+// many of them as the sites recorded, unless a row leaves that open.
+spec fn fits_tallies(people: [Age], sites: [Site], sex: Sex) -> Bool {
+  people.size == recorded(sites, sex) and every span: Band {
+    if every site in sites { tallies.divides_nobody(span, site.rows(sex)) } {
+      people.count(age => span.has(age))
+        == sites.sum(site => tallies.recorded_in(span, site.rows(sex)))
+    }
+  }
+}
+
+// Worked out person by person and rounded up, a counted need is its amount or is within its range,
+// wherever in their rows people's ages really are.
+pub proof fn counted_needs_cover_everyone(
+  sites: [Site],
+  bands: Bands,
+  threshold: Threshold,
+  wanted: [Need],
+  women: [Age],
+  men: [Age],
+  at: Int,
+  whole: Int,
+) {
+  require fits_tallies(women, sites, :female), fits_tallies(men, sites, :male)
+  require 0 <= at < wanted.size
+
+  spec need = wanted[at]
+
+  require need.rounds_up_to(need.given_to(women, :female) + need.given_to(men, :male), whole)
+
+  claim if build(sites, bands, threshold, wanted) returns some(pyramid) {
+    spec shown = pyramid.requirements[at]
+    if shown.basis is :counted { shown.low <= whole <= shown.high }
+  }
+
+  if build(sites, bands, threshold, wanted) returns some(pyramid)
+      and pyramid.requirements[at].basis is :counted {
+    counted_sums_cover(need, pyramid, sites, women, :female)
+    counted_sums_cover(need, pyramid, sites, men, :male)
+  }
 }

@@ -78,6 +78,20 @@ pub proof fn each_stands_alone(cohorts: [Cohort]) {
   ages_rise(cohorts)
 }
 
+// The ages from 0 to the end of a cohort have just that cohort and those before it.
+pub proof fn youngest_are_whole(cohorts: [Cohort], last: Int) {
+  require are_consecutive(cohorts), 0 <= last < cohorts.size
+
+  spec span = Band { first: 0, last: cohorts[last].ages.last }
+  claim is_whole(span, cohorts)
+  claim every sex: Sex {
+    people_in(span, cohorts, sex) == cohorts[..last + 1].sum(cohort => cohort.people(sex))
+  }
+
+  ages_rise(cohorts)
+  prove every sex: Sex { people_in(span, cohorts[last + 1..], sex) == 0 }
+}
+
 proof fn ages_rise(cohorts: [Cohort]) {
   require are_consecutive(cohorts)
   claim every older in 0..cohorts.size {
