@@ -18,6 +18,18 @@ awk 'BEGIN {
 grep -qF '>10,000,000,000 people from 2,000 intake sites<' many.svg
 test "$(grep -c '>300 very rough, smoothed<' many.svg)" = 4000
 
+# They have 1,000 needs with a row for each age and sex, at the largest amount.
+awk 'BEGIN {
+  print "need,sex,age,amount,per"
+  for (need = 0; need < 1000; need++)
+    for (age = 0; age <= 130; age++) {
+      print "Need " need ",f," age ",100000,1"
+      print "Need " need ",m," age ",100000,1"
+    }
+}' > needs.csv
+"$PROGRAM" many.csv --needs needs.csv > needs.svg
+test "$(grep -c '>1,000,000,000,000,000<' needs.svg)" = 1000
+
 # Nearly everyone is in one row, next to a row of one person.
 printf 'site,sex,age,count\nA,f,0-88,9999999998\nA,f,89,1\nA,m,0+,1\n' > lopsided.csv
 "$PROGRAM" lopsided.csv --bands "$every_age" --threshold 1 > lopsided.svg
