@@ -33,7 +33,6 @@ pub proof fn sums_cover(need: Need, cohorts: [Cohort], people: [Age], sex: Sex) 
 
   sums_cover_up_to(cohorts.size - 1, need, cohorts, people, sex)
   prove younger_than(ages.max_age + 1, people) == people.size
-  prove given_below(ages.max_age + 1, need, people, sex) == need.given_to(people, sex)
 }
 
 proof fn sums_cover_up_to(last: Int, need: Need, cohorts: [Cohort], people: [Age], sex: Sex) {
