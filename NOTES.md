@@ -28,6 +28,8 @@ There are none.
 15. A counted need, worked out person by person from the recorded ages and then rounded up, equals
     its amount or lies within its range.
 16. Needs never get a chart withheld, or put a published count below the threshold.
+17. The CSV has exactly the bands, figures and marks of the chart made with the same options.
+18. A withheld chart prints and saves no figures.
 
 ## Other rules
 
@@ -85,3 +87,8 @@ There are none.
 - A withheld chart or a refused input leaves an existing `--out` file as it was. `--out` never
   replaces a file that starts with the header of tallies or of needs, whether or not it's an input, and
   even without `--needs`. So an existing one has to be readable.
+- The same goes for the CSV that `--csv` saves beside `--out`. If either name holds tallies or needs, as
+  in `camp.csv --out camp.svg --csv`, it exits with 2 and saves neither. Any other file there is replaced.
+- A point that starts a file's name counts as its last point, so the CSV beside `.svg` is `.csv`.
+- If the chart or the CSV can't be opened for writing, neither is replaced. Each is saved whole, but a
+  crash or a failing disk can leave the new chart beside the earlier CSV. So can two runs at once.
