@@ -6,6 +6,7 @@ import io
 import system
 import ./ages
 import ./chart
+import ./figures
 import ./needs { Need }
 import ./privacy { Threshold }
 import ./pyramid
@@ -22,6 +23,7 @@ data Options {
   needs: cli.File?,  // work out the needs in this CSV file of need, sex, age, amount and per
   title: Text = "Population by age and sex",  // the chart's heading
   text: Bool,  // write the figures as a plain table instead of SVG
+  csv: Bool,  // print the figures as CSV instead
 }
 
 Options is cli.Cli {
@@ -117,7 +119,14 @@ fn run(options: Options) {
   wanted = read_needs(options.needs)
   sites = read_tallies(options.files).sites()
   built = pyramid.build(sites, bands, options.threshold, wanted) else fail Failure.withheld
-  output = if options.text { report.render(built) } else { chart.render(built, options.title) }
+  output = if options.csv {
+    figures.render(built)
+  } else if options.text {
+    report.render(built)
+  } else {
+    chart.render(built, options.title)
+  }
+
   io.save_or_print(options.out?.path(), add => add(output))
 }
 

@@ -349,11 +349,14 @@ test "direction marks don't hide that a row was sent twice" with scenarios {
 
 const needs_header = "need,sex,age,amount,per\n"
 
-// Runs the tool with --text on these rows of needs, and on rows from the site North that are
-// written as "sex,age,count".
+// A file of tallies from the site North, whose rows are written as "sex,age,count".
+fn tallies_of(camp: Str) -> Text {
+  "site,sex,age,count\n" + camp.words().map(row => "North,{row}\n").join("")
+}
+
+// Runs the tool with --text on the tallies of `camp`, and on these rows of needs.
 fn plan(options: Str, camp: Str, needed: [Text]) -> CommandResult {
-  lines = camp.words().map(row => "North,{row}\n")
-  write_file("camp.csv", "site,sex,age,count\n{lines.join("")}")
+  write_file("camp.csv", tallies_of(camp))
   write_file("needs.csv", "{needs_header}{needed.join("\n")}\n")
   run_command("camp.csv --needs needs.csv --text {options}".trim())
 }
@@ -604,5 +607,90 @@ test "the largest and smallest amounts are exact" with scenarios {
 
       """
     expect plan("--bands 0", camp, needed) == CommandResult { stdout: expected }
+  })
+}
+
+fn csv_of(lines: [Text]) -> Text {
+  "first_age,last_age,female,male,female_basis,male_basis\n{lines.join("\n")}\n"
+}
+
+const large_camp = """
+  f,0,260 f,1-4,1040 f,5-17,3200 f,18-59,14300 f,60+,410
+  m,0,270 m,1-4,1010 m,5-17,3150 m,18-59,12100 m,60+,380
+  """
+
+const large_camp_figures = csv_of([
+  "0,0,260,270,counted,counted",
+  "1,4,1040,1010,counted,counted",
+  "5,17,3200,3150,counted,counted",
+  "18,59,14300,12100,counted,counted",
+  "60,,410,380,counted,counted",
+])
+
+test "--csv prints each band's ages in two columns, and its figures in plain digits"
+    with scenarios {
+  with_tool(() => {
+    expect run_command("--csv --bands 0,1,5,18,60", input: tallies_of(large_camp))
+      == CommandResult { stdout: large_camp_figures }
+  })
+}
+
+test "--csv gives the marks in words, and no title" with scenarios {
+  with_tool(() => {
+    camp = tallies_of("f,0-4,40 f,5-9,30 f,10+,90 m,0-4,44 m,5-9,31 m,10+,80")
+      + "River,f,0-9,70\nRiver,m,0-9,20\n"
+    expected = csv_of([
+      "0,4,75,54,partly estimated,partly estimated",
+      "5,9,65,41,mostly estimated,partly estimated",
+      "10,,90,80,counted,counted",
+    ])
+    expect run_command("--csv --bands 0,5,10 --title May", input: camp)
+      == CommandResult { stdout: expected }
+  })
+}
+
+test "--csv takes the place of --text, and its bands are merged up to the threshold"
+    with scenarios {
+  with_tool(() => {
+    camp = """
+      f,0-4,12 f,5-9,9 f,10-14,6 f,15-19,11 f,20-24,3
+      m,0-4,14 m,5-9,20 m,10-14,8 m,15-19,10 m,20-24,2
+      """
+    expected = csv_of([
+      "0,4,12,14,counted,counted",
+      "5,14,15,28,counted,counted",
+      "15,,14,12,counted,counted",
+    ])
+    expect run_command("--csv -k 10 --text", input: tallies_of(camp))
+      == CommandResult { stdout: expected }
+  })
+}
+
+test "needs cut the CSV's bands, and aren't listed in it" with scenarios {
+  with_tool(() => {
+    camp = """
+      f,0-5,60 f,6-11,50 f,12-17,40 f,18+,150
+      m,0-5,66 m,6-11,45 m,12-17,42 m,18+,120
+      """
+    write_file("needs.csv", "{needs_header}Classrooms,all,6-11,1,40\n")
+    expected = csv_of([
+      "0,5,60,66,counted,counted",
+      "6,11,50,45,counted,counted",
+      "12,17,40,42,counted,counted",
+      "18,,150,120,counted,counted",
+    ])
+    expect run_command("--csv --bands 0,18 --needs needs.csv", input: tallies_of(camp))
+      == CommandResult { stdout: expected }
+  })
+}
+
+test "a withheld chart prints and saves no figures" with scenarios {
+  with_tool(() => {
+    write_file("old.csv", "last month's")
+    out = each("", " -o new.svg", " -o new.csv", " -o old.svg", " -o old.csv")
+    expect run_command("--csv{out}", input: tallies_of("f,0-17,40 f,18+,60 m,0-17,2 m,18+,2"))
+      == refusal(3, "the chart is withheld: even with all ages merged, a count is below 5")
+    for name in ["new.svg", "new.csv", "old.svg"] { expect read_file(name) is none }
+    expect read_file("old.csv") == "last month's"
   })
 }
