@@ -91,4 +91,6 @@ There are none.
   in `camp.csv --out camp.svg --csv`, it exits with 2 and saves neither. Any other file there is replaced.
 - A point that starts a file's name counts as its last point, so the CSV beside `.svg` is `.csv`.
 - If the chart or the CSV can't be opened for writing, neither is replaced. Each is saved whole, but a
-  crash or a failing disk can leave the new chart beside the earlier CSV. So can two runs at once.
+  crash or a failing disk can leave the new CSV beside the earlier chart. Two runs at once can also
+  leave a pair that doesn't match.
+- If one of the two names is a symbolic link to the other, only the CSV is saved, and it exits with 1.

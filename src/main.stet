@@ -23,7 +23,9 @@ data Options {
   needs: cli.File?,  // work out the needs in this CSV file of need, sex, age, amount and per
   title: Text = "Population by age and sex",  // the chart's heading
   text: Bool,  // write the figures as a plain table instead of SVG
-  csv: Bool,  // print the figures as CSV instead
+  // print the figures as CSV instead. With --out camp.svg, save both that and camp.csv, and with
+  // --out camp.csv, save only the CSV
+  csv: Bool,
 }
 
 Options is cli.Cli {
@@ -77,18 +79,43 @@ fn bad_line(name: Str, line: Int, message: Str) -> Failure {
 
 // This goes by what's in the file. Its name can't tell whether it's being piped in, or was meant as
 // an input, as in `-o *.csv`.
-fn refuse_to_replace_inputs(out: cli.File) {
+fn refuse_to_replace_inputs(path: Path, description: Str) {
   // Reading a pipe or a terminal would wait.
-  if io.stat(out.path())?.kind != :file { return }
+  if io.stat(path)?.kind != :file { return }
 
-  text = io.read(out.path()).utf8_lossy()
+  text = io.read(path).utf8_lossy()
   if tallies.has_header(text) {
-    fail Failure.bad_option("--out is a file of tallies, which would be lost")
+    fail Failure.bad_option("{description} is a file of tallies, which would be lost")
   }
 
   if needs.has_header(text) {
-    fail Failure.bad_option("--out is a file of needs, which would be lost")
+    fail Failure.bad_option("{description} is a file of needs, which would be lost")
   }
+}
+
+// Where the CSV goes if it's saved as a second file, beside --out.
+fn csv_beside_out(options: Options) -> Path? {
+  out = (try options.out).setting()
+  if not options.csv or out.lower_ascii().ends_with(".csv") { return none }
+
+  path: Path = "{out}"
+
+  // A name such as .svg has no extension, as far as `with_extension` is concerned.
+  if path.name()?.bytes.find_last('.') == 0 { return "{out.parent_folder()}/.csv" }
+
+  "{out.with_extension("csv") else fail io.error(path, :invalid)}"
+}
+
+// The CSV is saved while the chart is open, so if either can't be opened, neither is replaced.
+fn save_both(out: Path, output: Str, csv_path: Path, csv_text: Str) {
+  io.save_or_print(out, add => {
+    io.save_or_print(csv_path, add_csv => add_csv(csv_text))
+
+    // If one name is a link to the other, the chart would silently take the CSV's place. A link to
+    // a new file only shows once that's saved.
+    if io.is_same_file(out, csv_path) { fail io.error(out, :exists) }
+    add(output)
+  })
 }
 
 fn run(options: Options) {
@@ -114,12 +141,17 @@ fn run(options: Options) {
 
   bands = ages.read_bands(options.bands else five_year_bands)
     else fail Failure.bad_option("--bands needs ages that rise from 0, such as 0,5,12,18,60")
-  if options.out is some(out) { refuse_to_replace_inputs(out) }
+  out = options.out?.path()
+  beside = csv_beside_out(options)
+  if out is some(path) { refuse_to_replace_inputs(path, "--out") }
+  if beside is some(path) {
+    refuse_to_replace_inputs(path, "{path}, where --csv would save,")
+  }
 
   wanted = read_needs(options.needs)
   sites = read_tallies(options.files).sites()
   built = pyramid.build(sites, bands, options.threshold, wanted) else fail Failure.withheld
-  output = if options.csv {
+  output = if options.csv and beside is none {
     figures.render(built)
   } else if options.text {
     report.render(built)
@@ -127,7 +159,11 @@ fn run(options: Options) {
     chart.render(built, options.title)
   }
 
-  io.save_or_print(options.out?.path(), add => add(output))
+  if out is some(path) and beside is some(csv_path) {
+    save_both(path, output, csv_path, figures.render(built))
+  } else {
+    io.save_or_print(out, add => add(output))
+  }
 }
 
 fn report_error(exit_code: u8, message: Str) -> u8 {

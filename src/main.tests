@@ -1,5 +1,7 @@
 // These tests run the real main on a simulated machine.
-import server/scenarios { CommandResult, check_all_or_nothing, read_file, run_command, write_file }
+import server/scenarios {
+  CommandResult, check_all_or_nothing, main_host, read_file, run_command, write_file,
+}
 
 const north = """
   site,sex,age,count
@@ -692,5 +694,134 @@ test "a withheld chart prints and saves no figures" with scenarios {
       == refusal(3, "the chart is withheld: even with all ages merged, a count is below 5")
     for name in ["new.svg", "new.csv", "old.svg"] { expect read_file(name) is none }
     expect read_file("old.csv") == "last month's"
+  })
+}
+
+fn run_on_large_camp(options: Str) -> CommandResult {
+  run_command("--bands 0,1,5,18,60 {options}", input: tallies_of(large_camp))
+}
+
+fn file_count() -> Size { main_host().edit_disk(disk => disk.files.size) }
+
+test "with --out, --csv saves the chart or the table, and the figures beside it" with scenarios {
+  with_tool(() => {
+    for folder in ["may", "v1.2", "all.csv"] { write_file("{folder}/other", "") }
+    (out, beside) = each(
+      ("camp.svg", "camp.csv"),
+      ("may/camp.svg", "may/camp.csv"),
+      ("/tmp/Camp.SVG", "/tmp/Camp.csv"),
+      ("camp.2027.01.svg", "camp.2027.01.csv"),
+      ("camp.csv.svg", "camp.csv.csv"),
+      ("camp", "camp.csv"),
+      ("csv", "csv.csv"),
+      ("camp.", "camp.csv"),
+      ("./camp", "camp.csv"),
+      ("v1.2/camp", "v1.2/camp.csv"),
+      ("all.csv/camp", "all.csv/camp.csv"),
+      (".svg", ".csv"),
+      ("may/.camp", "may/.csv"),
+      (".camp.svg", ".camp.csv"),
+      ("مخيم.svg", "مخيم.csv"),
+    )
+    format = each("--title May", "--text")
+    earlier_count = file_count()
+    expect run_on_large_camp("{format} --csv --out {out}") == CommandResult {}
+    expect read_file(out) == run_on_large_camp(format).stdout
+    expect read_file(beside) == large_camp_figures
+    expect file_count() == earlier_count + 2
+  })
+}
+
+test "if --out ends in .csv, in any case, only the figures are saved" with scenarios {
+  with_tool(() => {
+    out = each("camp.csv", "camp.CSV", "camp.svg.Csv", ".csv")
+    earlier_count = file_count()
+    expect run_on_large_camp("--csv --out {out}{each("", " --text")}") == CommandResult {}
+    expect read_file(out) == large_camp_figures and file_count() == earlier_count + 1
+  })
+}
+
+test "without --csv, no figures are saved, whatever --out ends in" with scenarios {
+  with_tool(() => {
+    write_file("camp.csv", north)
+    out = each("camp.svg", "chart.csv")
+    expect run_command("camp.csv --out {out}") == CommandResult {}
+    expect read_file(out) == run_command("north").stdout and read_file("camp.csv") == north
+  })
+}
+
+test "running it again replaces the earlier chart and figures" with scenarios {
+  with_tool(() => {
+    expect run_command("north --csv --out camp.svg") == CommandResult {}
+    for title in ["", "--title May"] {
+      expect run_on_large_camp("--csv --out camp.svg {title}") == CommandResult {}
+      expect read_file("camp.svg") == run_on_large_camp(title).stdout
+      expect read_file("camp.csv") == large_camp_figures
+    }
+  })
+}
+
+test "the figures never replace tallies or needs, whether or not they're an input" with scenarios {
+  with_tool(() => {
+    water = "{needs_header}Water,all,0+,15,1"
+    (kind, contents, inputs) = each(
+      ("tallies", "{north}", "camp.csv"),
+      ("tallies", "{north}", "north"),
+      ("needs", water, "north --needs camp.csv"),
+      ("needs", water, "north"),
+    )
+    write_file("camp.csv", contents)
+    reason = "is a file of {kind}, which would be lost"
+    expect run_command("{inputs} --csv -o camp.svg")
+      == refusal(2, "camp.csv, where --csv would save, {reason}")
+    expect run_command("{inputs} --csv -o camp.csv") == refusal(2, "--out {reason}")
+    expect read_file("camp.csv") == contents and read_file("camp.svg") is none
+
+    expect run_command("{inputs} --csv -o south").exit_code == 2
+    expect read_file("south") == south and read_file("south.csv") is none
+  })
+}
+
+test "if either file can't be written, it's named, and the other is left as it was" with scenarios {
+  with_tool(() => {
+    (blocked, other) = each(("camp.svg", "camp.csv"), ("camp.csv", "camp.svg"))
+    write_file(other, "last month's")
+    if each(true, false) {
+      write_file("{blocked}/inside", "")
+    } else {
+      main_host().edit_disk(disk => disk.denied.push(blocked))
+    }
+
+    earlier_count = file_count()
+    ran = run_on_large_camp("--csv --out camp.svg")
+    expect ran.exit_code == 1
+      and ran.stdout == ""
+      and ran.stderr.starts_with("pyramid: {blocked}: ")
+    expect read_file(other) == "last month's" and file_count() == earlier_count
+  })
+}
+
+test "--csv exits with 1 if --out is in a missing folder, or has no file name" with scenarios {
+  with_tool(() => {
+    write_file("may/other", "")
+    out = each("missing/figures.csv", "missing/camp.svg", "may", "may/", "may/..", ".")
+    earlier_count = file_count()
+    ran = run_on_large_camp("--csv --out {out}")
+    expect ran.exit_code == 1 and ran.stdout == "" and ran.stderr.starts_with("pyramid: {out}: ")
+    expect file_count() == earlier_count
+  })
+}
+
+test "whatever fails, the saved figures are the old ones or the new ones" with scenarios {
+  with_tool(() => {
+    write_file("camp.csv", "last month's")
+    check_all_or_nothing("north --csv -o camp.csv")
+  })
+}
+
+test "whatever fails, each of the two files is the old one or the new one" with scenarios {
+  with_tool(() => {
+    for name in ["camp.svg", "camp.csv"] { write_file(name, "last month's") }
+    check_all_or_nothing("north --csv -o camp.svg", ignored_files: [each("camp.svg", "camp.csv")])
   })
 }

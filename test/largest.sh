@@ -18,6 +18,10 @@ awk 'BEGIN {
 grep -qF '>10,000,000,000 people from 2,000 intake sites<' many.svg
 test "$(grep -c '>300 very rough, smoothed<' many.svg)" = 4000
 
+"$PROGRAM" many.csv --bands "$every_age" --csv --out saved.svg
+cmp many.svg saved.svg
+awk -F , 'NR > 1 { people += $3 + $4 } END { exit !(NR == 126 && people == 10000000000) }' saved.csv
+
 # They have 1,000 needs with a row for each age and sex, at the largest amount.
 awk 'BEGIN {
   print "need,sex,age,amount,per"

@@ -79,3 +79,32 @@ timeout 30 cat pipe > piped &
 expect_exit 0 timeout 30 "$PROGRAM" in -o pipe
 wait
 expect_text piped '</svg>'
+
+# The figures are saved beside a chart, even outside the working folder.
+mkdir here may
+"$PROGRAM" in > chart
+"$PROGRAM" in --csv > figures
+for name in ../may/relative "$PWD/may/absolute"; do
+  (
+    cd here
+    expect_exit 0 "$PROGRAM" ../in --csv -o "$name.svg"
+    test ! -s out
+    cmp ../chart "$name.svg"
+    cmp ../figures "$name.csv"
+  )
+done
+
+# They don't replace tallies through a link, or share one file with the chart.
+cp in tallies
+ln -s ../tallies may/linked.csv
+expect_exit 2 "$PROGRAM" other --csv -o may/linked.svg
+expect_text err may/linked.csv
+cmp in tallies
+test ! -e may/linked.svg
+
+ln -s same.svg may/same.csv
+expect_exit 1 "$PROGRAM" in --csv -o may/same.svg
+expect_text err may/same.svg
+
+expect_exit 0 "$PROGRAM" --help
+expect_text out --csv
