@@ -135,6 +135,29 @@ fn run(options: Options) {
     last pyramid.build returned some(_) and read_tallies returned _ and read_tallies never failed
   }
 
+  // Only --out and the CSV beside it are saved, and only if they didn't hold tallies or needs.
+  claim before io.save_or_print(target, _) {
+    if target is some(path) {
+      (identical(target, options.out?.path())
+          or (options.csv and last csv_beside_out returned found and identical(found, target)))
+        and any refuse_to_replace_inputs(checked, _) returned _ { identical(checked, path) }
+    }
+  }
+
+  // The CSV and the chart or the table are made from one pyramid.
+  claim pyramid.build.calls.size <= 1
+  claim before figures.render(shown) {
+    last pyramid.build returned some(one) and identical(one, shown)
+  }
+
+  claim before chart.render(shown, _) {
+    last pyramid.build returned some(one) and identical(one, shown)
+  }
+
+  claim before report.render(shown) {
+    last pyramid.build returned some(one) and identical(one, shown)
+  }
+
   claim never uses files except [files.read, io.save_or_print]
   claim never uses Stdout except [io.save_or_print]
   claim never uses Log
@@ -171,6 +194,9 @@ fn report_error(exit_code: u8, message: Str) -> u8 {
 }
 
 fn main() -> u8 {
+  // The limits allow any file, so it's the claims on `run` that say which can change.
+  claim never uses files except [run]
+
   options = cli.read<Options>("pyramid") catch e { return cli.report(e) }
   run(options) catch e {
     return match e {
