@@ -34,9 +34,35 @@ from a site's name.
 | `--needs PATH` | Work out the needs in this file, and show them with the chart. |
 | `--title TEXT` | The chart's heading. |
 | `--text` | Write the figures as a plain table instead of SVG. |
+| `--csv` | Print the figures as CSV instead. With `--out`, save them beside the chart or the table. |
 
 It exits with 1 for a bad row, a file that can't be read or written, or a file of needs with no rows.
 It exits with 2 for a bad option, and 3 if the chart is withheld.
+
+## Figures for a spreadsheet
+
+`--csv` prints the chart's figures as CSV, in place of the chart or the `--text` table:
+
+    first_age,last_age,female,male,female_basis,male_basis
+    0,4,1200,1180,counted,counted
+    5,59,4310,3975,counted,partly estimated
+    60,,210,190,counted,mostly estimated
+
+There's a line for each published band, youngest first. The open band's last age is empty, and a
+one-year band gives its age twice. A basis is "partly estimated" for `*`, "mostly estimated" for `**`,
+and otherwise "counted". There's no total, title, heaping or table of needs, but `--bands`,
+`--threshold` and `--needs` shape the bands as usual.
+
+With `--out`, one run saves both, and prints nothing. This saves camp.svg and camp.csv:
+
+    tmp/main examples/*.csv --out camp.svg --csv
+
+- `.csv` takes the place of the file name's last point and all after it, or is added if there's no point.
+- If the path itself ends in `.csv`, in any case, only the CSV is saved, at that path.
+- Earlier files with those names are replaced. But if either holds tallies or needs, nothing is saved,
+  and it exits with 2. So don't name the chart after a file of tallies in the same folder.
+- If either file can't be written, it exits with 1 and names that file.
+- The figures aren't tallies, so save them where `*.csv` won't pick them up as an input next time.
 
 ## Working out needs
 
@@ -121,13 +147,16 @@ Each proof covers every input on which the program doesn't panic.
 | Each need's amount, or both ends of its range, is exactly what its rates and the published figures give, rounded up. It's "counted" just when no broad row or guessed age reaches across a line at which its low or high rate changes. Nobody has two rates for one need. | Reading a file of needs, and matching a row to a person's sex and age, are only tested. |
 | A counted need, worked out person by person and rounded up, equals its amount or is within its range, wherever in their rows people's ages really are. | That says nothing of an estimated need. |
 | A bar's length times its years is proportional to its people, to a hundredth of a pixel of length. It fits on the axis, and ends at the right place among the ticks. On one scale, a merged bar is no longer than the longest of its parts, however many there are. | These are the lengths that are worked out. Drawing them, and the numbers on the ticks, are only tested. |
-| The pyramid that the chart and the table are made from holds only the threshold, the published bands with their figures and grades, each site's name, indexes and whether it was smoothed, and each need's name, amount and basis. | That doesn't say what a reader can work out from those. |
+| After its header, the CSV has one line for each published band, in order, with its ages, its figures and the words for their marks, and nothing else. In one run, the CSV and the chart or table are made from the same pyramid. | That the chart as drawn reads the same as the CSV is only tested. So is that each goes to the right file. |
+| No file is saved but `--out` and, with `--csv`, the one that's worked out to be beside it. Each has first passed the check for tallies and needs. | Working out the CSV's name, and recognizing tallies and needs, are only tested. |
+| The pyramid that the chart, the table and the CSV are made from holds only the threshold, the published bands with their figures and grades, each site's name, indexes and whether it was smoothed, and each need's name, amount and basis. | That doesn't say what a reader can work out from those. |
 
 The SVG and the table are only tested. Tests read both back for generated camps, and check each age
 label, figure, mark, heading, key entry and tick against its bar, and each need's row. Others check that the output
 doesn't change when people move inside a merged band in ways that alter no estimate or index, or when
-rows of nobody are added. `--out` is tested to survive a crash or a failing disk, and never to
-replace tallies or needs.
+rows of nobody are added. `--out` and the CSV beside it are each tested to survive a crash or a failing
+disk, and never to replace tallies or needs. Such a failure can leave one new and the other old, so run
+it again.
 
 Overflow and the ranges of numbers are checked at run time, and the largest allowed population is
 tested, with the largest amount.
