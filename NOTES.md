@@ -94,3 +94,4 @@ There are none.
   crash or a failing disk can leave the new CSV beside the earlier chart. Two runs at once can also
   leave a pair that doesn't match.
 - If one of the two names is a symbolic link to the other, only the CSV is saved, and it exits with 1.
+- `--out /dev/stdout --csv` exits with 1, since no CSV can be saved beside it.

@@ -3,7 +3,7 @@ stet 55 sha384:26ddffcae810c9e652173bd82c143449b901fbec22662ef3d37be99e9c436ea6b
 // All that this program may access. If its code needs more, stet check says what to add.
 limits src/main.stet
   may read args
-  // --csv saves a file beside --out, which can be in any folder, and no narrower line allows that.
-  // The claims in src/main.stet keep it to those two files.
-  may edit anything
+  // --csv saves a file beside --out, which can be in any folder. The claims in src/main.stet keep
+  // it to those two files. Unlike `anything`, `/` leaves devices out.
+  may edit $--out, /
   only src/main may use files

@@ -23,8 +23,8 @@ data Options {
   needs: cli.File?,  // work out the needs in this CSV file of need, sex, age, amount and per
   title: Text = "Population by age and sex",  // the chart's heading
   text: Bool,  // write the figures as a plain table instead of SVG
-  // print the figures as CSV instead. With --out camp.svg, save both that and camp.csv, and with
-  // --out camp.csv, save only the CSV
+  // print the figures as CSV instead. With --out camp.svg, save both that and
+  // camp.csv, and with --out camp.csv, save only the CSV
   csv: Bool,
 }
 
