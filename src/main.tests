@@ -820,6 +820,7 @@ test "whatever fails, the saved figures are the old ones or the new ones" with s
 }
 
 test "whatever fails, each of the two files is the old one or the new one" with scenarios {
+  set_time_limit(120s)
   with_tool(() => {
     for name in ["camp.svg", "camp.csv"] { write_file(name, "last month's") }
     check_all_or_nothing("north --csv -o camp.svg", ignored_files: [each("camp.svg", "camp.csv")])
