@@ -131,32 +131,45 @@ able to work back to a small count, or to a site's youngest or oldest age. NOTES
 
 ## What's proved, and what's tested
 
-Each proof covers every input on which the program doesn't panic.
+Each proof covers every input on which the program doesn't panic. Three gaps apply throughout:
+
+- **Understanding the input is only tested.** That means finding a file's separator and columns, reading
+  each cell, telling whether two names are the same, and reading `--bands`. It's also only tested that
+  each named file is read, and that a valid one is accepted.
+- **The SVG and the `--text` table are only tested.** The proofs are about the figures and lengths that
+  they're made from.
+- **No proof says what a reader can work out** from the published figures. See the warning just above.
 
 | Proved | Where the proof stops |
 |-|-|
-| Each line after a file's header is blank, apart from any direction marks in its site's cell, or gives one row to its own site and sex, or gets the input refused. No two rows for one site and sex overlap. | Guessing the separator, finding the columns, reading a cell's text, dropping direction marks and matching site names are only tested. So is that each named file is read, and that a valid one is accepted. |
-| No row is counted under a site whose name matches one of the listed names for a sum. | Matching a name's spellings to the list, and the list itself, are only tested. |
-| Smoothing and redistribution keep each site's total for each sex, in whole people. The published counts add up to the recorded total for each sex. | |
-| No band's count is below the threshold. The chart is withheld exactly when a sex's total is, and then nothing is written to standard output or saved. Both hold whatever the needs are. | That merging favors the needs' cuts, and keeps as many bands as it can between them, is only tested. |
-| A measured heaping index is shown exactly when those who gave a round age, and those who didn't, both reach the threshold. | Counting those two groups is only tested. |
-| The published bands cover each age once. Each has the people of the common bands that were merged into it, and its bars span its years. | Reading `--bands` is only tested, and its result is checked at run time. Finding the needs' cuts and adding them to the bands are each proved, but that the chart uses the result is only tested. |
-| A band, or a run of bands, has everyone whose row puts them there and nobody whose row rules it out, give or take two years from a round age. No age is doubted unless heaping was detected. | The index, when it counts as detected, how many ages count as guessed, and the slope that divides a broad row are only tested. |
-| When a site's people of one sex are smoothed and divided, nobody is put in a common band that's wholly below their youngest age or above their oldest. | Which windows are left out of the index is only tested. |
-| A figure that's graded as counted is exactly what the sites recorded for those ages. It's graded as an estimate just when a broad row or a guessed age reaches across an end of its band. | The choice between `*` and `**` is only tested. |
-| Each need's amount, or both ends of its range, is exactly what its rates and the published figures give, rounded up. It's "counted" just when no broad row or guessed age reaches across a line at which its low or high rate changes. Nobody has two rates for one need. | Reading a file of needs, and matching a row to a person's sex and age, are only tested. |
-| A counted need, worked out person by person and rounded up, equals its amount or is within its range, wherever in their rows people's ages really are. | That says nothing of an estimated need. |
-| A bar's length times its years is proportional to its people, to a hundredth of a pixel of length. It fits on the axis, and ends at the right place among the ticks. On one scale, a merged bar is no longer than the longest of its parts, however many there are. | These are the lengths that are worked out. Drawing them, and the numbers on the ticks, are only tested. |
-| After its header, the CSV has one line for each published band, in order, with its ages, its figures and the words for their marks, and nothing else. In one run, the CSV and the chart or table are made from the same pyramid. | That the chart as drawn reads the same as the CSV is only tested. So is that each goes to the right file. |
-| No file is saved but `--out` and, with `--csv`, the one that's worked out to be beside it. Each has first passed the check for tallies and needs. | Working out the CSV's name, and recognizing tallies and needs, are only tested. |
-| The pyramid that the chart, the table and the CSV are made from holds only the threshold, the published bands with their figures and grades, each site's name, indexes and whether it was smoothed, and each need's name, amount and basis. | That doesn't say what a reader can work out from those. |
+| Each row of tallies that isn't empty is counted once, under its own site and sex, or else the input is refused. No two rows for one site and sex overlap. | A quoted cell can span lines. So lines between two stray quotes, such as ditto marks, aren't rows, and are left out without warning. A site whose spellings aren't matched is taken for two. |
+| No row is counted under a site whose name matches the list of names for a sum. | What's on the list is only tested. |
+| Smoothing and dividing keep each site's total for each sex, in whole people. The published figures add up to the recorded total for each sex. | |
+| No published figure is below the threshold. The chart is withheld just when either sex has fewer people than that in all, and then no chart or figures are printed or saved. Needs don't change either rule. | That merging keeps the needs' cuts, and as many bands as it can between them, is only tested. |
+| A measured heaping index is shown just when those who gave a round age, and those who didn't, both reach the threshold. | Counting those two groups is only tested. |
+| Each age is in exactly one published band. A merged band has just the people of the bands that went into it. | That the bands are cut where the needs' ages start and end is only tested. |
+| Nobody is moved to a band that their row rules out, except by up to two years from a round age. Ages are only smoothed where heaping was detected. | The index, which ages it's measured on, when heaping counts as detected, how many people are moved, and the slope that divides a broad row are only tested. |
+| Before merging, nobody is put in a band that's wholly below the youngest age that their site has for their sex, or wholly above the oldest. | A gap in the middle of a site's ages can still be given people. |
+| A figure with no mark is exactly what the sites recorded for those ages. A figure is marked just when a broad row or a guessed age reaches across an end of its band. | The choice between `*` and `**` is only tested. |
+| Each need's amount or range is exactly what its rates and the published figures give, rounded up. It's "counted" just when no broad row or guessed age reaches across a line between bands whose rates differ. Nobody has two rates for one need. | Which sexes and ages a row of needs applies to is only tested. |
+| Worked out person by person and rounded up, a counted need equals its amount or is within its range, wherever in their rows people's ages really are. | That says nothing of an estimated need, or of ages that were recorded wrongly. |
+| A bar's area is in proportion to its people, to a hundredth of a pixel of length. It fits on the axis, and ends at the right place among the ticks. On the same scale, a merged bar is no longer than the longest of its parts. | The numbers on the ticks are only tested. |
+| After its header, the CSV has one line for each published band, in order, with its ages, figures and marks, and nothing else. In one run, the CSV and the chart or table are made from the same figures. | That each is printed or saved in the right place is only tested. |
+| No file is saved but `--out` and, with `--csv`, one more. | That file's name is only tested. **It isn't proved that tallies and needs are never replaced:** see below. |
+| The chart, the table and the CSV are given nothing about the camp but the published bands, figures and marks, each site's name and indexes and whether it was smoothed, and each need's name, amount and basis. | |
 
-The SVG and the table are only tested. Tests read both back for generated camps, and check each age
-label, figure, mark, heading, key entry and tick against its bar, and each need's row. Others check that the output
-doesn't change when people move inside a merged band in ways that alter no estimate or index, or when
-rows of nobody are added. `--out` and the CSV beside it are each tested to survive a crash or a failing
-disk, and never to replace tallies or needs. Such a failure can leave one new and the other old, so run
-it again.
+Tests read the SVG and the table back for generated camps. They check each age label, figure, mark,
+heading, key entry and tick against its bar, each need's row, and that the CSV reads the same as the
+chart. Others check that the output doesn't change when rows of nobody are added, or when people move
+inside a merged band in ways that alter no estimate or index.
+
+Before either file is saved, it's proved to have been checked for tallies and needs, but the check itself
+is only tested. It misses tallies that arrive after the run has started, and some files that would be
+refused as an input, such as one with two columns of the same name. Those are replaced, so keep the
+results away from the tallies. REVIEWS.md has examples.
+
+Tests also show that a crash or a failing disk leaves each saved file whole. One may then be new and the
+other old, so run it again.
 
 Overflow and the ranges of numbers are checked at run time, and the largest allowed population is
 tested, with the largest amount.
