@@ -89,3 +89,67 @@ These are named there already:
   for 6,000 people comes to 12,600, "counted".
 - **A need for ages `0-99` isn't one for everyone.** Water for the examples becomes "89,715–90,000,
   estimated", though no row has anyone known to be over 99.
+
+## 2027-01-07, of 5b95eaf
+
+The code is the same as in the review above, whose three bugs are still open. This one looked elsewhere,
+and found one bug: a wider case of that review's first, in which the lost file has no flaw.
+
+### What was tried
+
+- How a broad row is divided: 2,600 generated tallies against a separate model in exact fractions, year
+  by year. All agreed to within rounding, and the order of the rows never mattered.
+- A known population, tallied in six sets of bands, and ages that were heaped on purpose.
+- 4,000 valid spreadsheets, with each separator, extra columns, quotes and notes that span lines. None was
+  misread, but 132 were refused, and none of those was separated by commas. See the bug.
+- 1,000 files with and without direction marks in the sites' names. The results were the same.
+- Control characters and noncharacters in titles and names. The SVG was always well formed. In a browser,
+  long titles in capitals fit the page, and a long site name at worst touched its index.
+- Repeated, empty and joined options, `-`, a full or closed standard output, the modes of replaced files,
+  and names for `--out` that have `..`, several points, 255 bytes or invalid UTF-8.
+- 16,384 columns, a million empty rows, 300 MB at `--out`, and a million rows with 2,000 needs (2 s).
+
+### Bugs
+
+**1. A valid file of tallies is replaced if it has semicolons, and notes with commas that span lines.**
+
+    printf 'site;sex;age;count;note\nA;f;0+;12;"Ali, Monday\nSara, Friday"\nA;m;0+;10;"Ali, Monday\nSara, Friday"\n' > camp.csv
+    tmp/main examples/clinic.csv --csv --out camp.svg
+
+- Right: exit with 2 and save nothing, by rule 10. The file starts with a plain header of tallies, and is
+  well-formed CSV, as a spreadsheet writes it where decimals take a comma.
+- Seen: it exits with 0 and prints nothing, and camp.csv holds the clinic's figures.
+- As an input, the same file is refused with "line 1: there's no column called site", which it has.
+  NOTES.md allows a refusal when the separator is guessed wrongly, but not the loss. With that note on
+  every row, files of 2 to 14 rows were refused, and those of 20 and 40 were read.
+
+### For the owner to decide
+
+Each of these was seen, and could hurt a user. None is counted as a bug, since it could be what's wanted.
+
+These aren't in README.md or NOTES.md:
+
+- **An option that's given twice takes its last value, without warning.** `--needs food.csv --needs water.csv`
+  drops every need in food.csv, and `-k 100 -k 5` publishes counts below 100.
+- **Site names that read the same are two sites,** so repeated rows are counted twice. That was seen with
+  `Cox's Bazar` and `Cox’s Bazar`, a hyphen and a non-breaking hyphen, and `دوميز` and `دومیز`, which are
+  typed on an Arabic and a Persian keyboard. So are `Μόρια` and `ΜΟΡΙΑ`, since Greek capitals drop their
+  accents. Whoever fixes `KİLİS` above should try that too.
+- **A file that's cut short between rows passes.** One with only its header, or with a site's women and
+  none of its men, is accepted beside other files, and the figures are still "counted".
+- **An age of 99 is believed,** though it's a common code for "unknown". Forty such women are 40 aged 60+,
+  "counted".
+
+These follow from rules that are given there:
+
+- **One person can move hundreds.** A site with 4,200 women aged `18-59` has 700 aged 18–24. Add a row for
+  one girl of 17, and it has 179, because the slope now runs down to her. Both are marked as estimates.
+- **Heaping isn't seen when it's spread over small sites.** Forty sites, each with 28 women aged 23–62 of
+  whom 26 gave a round age, have 200 aged 18–29, "counted". The same people at one site are "464 very
+  rough, smoothed", and have \*328.
+- **Ages guessed to tens leave a zigzag.** With 100 people at each of 0, 10, … 80, the five-year bands
+  go 40, 60, 40, 60 after smoothing, since nobody moves more than two years.
+- **`80-89` thins out to nobody even if the site has older people.** With 800 aged `80-89` and 600 aged
+  `90-99`, the five-year bands are 600, 200, 450 and 150.
+- **A site for children seems to have adults.** With 100 at each age from 0 to 17, the last band is "15+",
+  so its 300 people are drawn as a thin bar up to age 90.
