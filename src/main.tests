@@ -1,6 +1,7 @@
 // These tests run the real main on a simulated machine.
 import server/scenarios {
-  CommandResult, check_all_or_nothing, main_host, read_file, run_command, write_file,
+  CommandResult, check_all_or_nothing, main_host, read_file, read_file_bytes, run_command,
+  start_command, write_file,
 }
 
 const north = """
@@ -824,5 +825,40 @@ test "whatever fails, each of the two files is the old one or the new one" with 
   with_tool(() => {
     for name in ["camp.svg", "camp.csv"] { write_file(name, "last month's") }
     check_all_or_nothing("north --csv -o camp.svg", ignored_files: [each("camp.svg", "camp.csv")])
+  })
+}
+
+// Files that a registrar may keep under the name of a result.
+const other_files: List<Text> = [
+  "site,sex,age,count,note,note\nB,f,0+,12,,\nB,m,0+,10,,\n",
+  "site,sex,age,count\rB,f,0+,12\rB,m,0+,10\r",
+  "May intake\nsite,sex,age,count\nB,f,0+,12\nB,m,0+,10\n",
+  "site;sex;age;count;note\nA;f;0+;12;\"Ali, Monday\nSara, Friday\"\nA;m;0+;10;\"Ali, Monday\nSara, Friday\"\n",
+  "need,sex,age,amount,per,source,source\nWater,all,0+,15,1,a,b\n",
+  "tent,blankets\n14,3\n",
+]
+
+test "saving refuses to replace a file that isn't an earlier result" with scenarios {
+  with_tool(() => {
+    utf16 = concat([[0xff, 0xfe], north.bytes.flat_map(byte => [byte, 0])])
+    options = each("--out camp.svg --csv", "--out camp.csv", "--out camp.csv --csv")
+    for contents in other_files.map(file => copy file.bytes) + [utf16] {
+      write_file("camp.csv", contents)
+      ran = run_command("north {options}")
+      expect ran.exit_code == 2 and ran.stdout == "" and ran.stderr.contains("camp.csv")
+      expect read_file_bytes("camp.csv") == contents and read_file("camp.svg") is none
+    }
+  })
+}
+
+test "saving refuses to replace tallies that arrive while they're being read" with scenarios {
+  with_tool(() => {
+    tool = start_command(each("--out camp.svg --csv", "--out camp.csv"))
+    expect tool.wait_for_exit(1s) is none
+    write_file("camp.csv", north)
+    tool.type_text(north)
+    tool.close_input()
+    expect tool.wait_for_exit(1m) == 2 and tool.stderr().contains("camp.csv")
+    expect read_file("camp.csv") == north and read_file("camp.svg") is none
   })
 }

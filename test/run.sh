@@ -106,5 +106,18 @@ ln -s same.svg may/same.csv
 expect_exit 1 "$PROGRAM" in --csv -o may/same.svg
 expect_text err may/same.svg
 
+cp chart may/earlier.svg
+ln -s earlier.svg may/earlier.csv
+expect_exit 2 "$PROGRAM" other --csv -o may/earlier.svg
+expect_text err may/earlier.csv
+cmp chart may/earlier.svg
+test -L may/earlier.csv
+
+# Nor do they replace tallies that are being kept as they're piped in.
+expect_exit 2 sh -c '(sleep 1; cat in) | tee teed.csv | "$PROGRAM" --csv -o teed.svg'
+expect_text err teed.csv
+cmp in teed.csv
+test ! -e teed.svg
+
 expect_exit 0 "$PROGRAM" --help
 expect_text out --csv
