@@ -144,6 +144,18 @@ fn run(options: Options) {
     }
   }
 
+  // A file can arrive while the input is being read, so it's checked after that.
+  claim before io.save_or_print(target, _) {
+    if target is some(path) {
+      after read_tallies(_) returned _ {
+        any refuse_to_replace_inputs(checked, _) returned _ { identical(checked, path) }
+      }
+    }
+  }
+
+  // The tallies are the last of the input.
+  claim before read_needs(_) { read_tallies never called }
+
   // The CSV and the chart or the table are made from one pyramid.
   claim pyramid.build.calls.size <= 1
   claim before figures.render(shown) {

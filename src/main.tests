@@ -1,4 +1,5 @@
 // These tests run the real main on a simulated machine.
+import random
 import server/scenarios {
   CommandResult, check_all_or_nothing, main_host, read_file, read_file_bytes, run_command,
   start_command, write_file,
@@ -860,5 +861,82 @@ test "saving refuses to replace tallies that arrive while they're being read" wi
     tool.close_input()
     expect tool.wait_for_exit(1m) == 2 and tool.stderr().contains("camp.csv")
     expect read_file("camp.csv") == north and read_file("camp.svg") is none
+  })
+}
+
+// What a file holds, going by how it begins.
+type Holding = nothing | chart_or_table | figures | other
+
+// Any bytes after one of these beginnings, many of which are nearly an earlier result's.
+fn random_file(edit rng: random.Rng) -> (Holding, List<u8>?) {
+  header = "first_age,last_age,female,male,female_basis,male_basis"
+  holding = Holding.all[rng.below(Holding.all.size)]
+  beginnings: List<Text> = match holding {
+    :nothing => return (holding, if rng.below(2) == 0 { none } else { List<u8>() })
+    :chart_or_table => ["<svg", "Age  Female  Male\n", "Age          Female         Male\n"]
+    :figures => ["{header}\n"]
+    :other => other_files + [
+      "\n",
+      "\u{0}",
+      " <svg",
+      "<SVG",
+      "<?xml version=\"1.0\"?><svg",
+      "<svg,site,sex,age,count\n",
+      "<svg,need,sex,age,amount,per\n",
+      "Age,Female,Male\n",
+      "Age\tFemale\tMale\n",
+      "Age  Female\nMale\n",
+      "Age  Female  Male  Site\n",
+      "Age  Male  Female\n",
+      "May\nAge  Female  Male\n",
+      "{header},note\n",
+      "{header}\r\n",
+      "\u{feff}{header}\n",
+      "\n{header}\n",
+      "first_age,last_age,female,male\n",
+    ]
+  }
+
+  rest = List.filled_by(rng.below(3) * rng.below(40), _ => u8(rng.below(256)))
+  (holding, concat([beginnings[rng.below(beginnings.size)], rest]))
+}
+
+test "files are replaced just when each is empty or an earlier result, whenever they arrive" (
+  seed: u32,
+) with scenarios {
+  var rng = random.new(seed)
+  with_tool(() => {
+    for round in 0..8 {
+      (at_out, old_out) = random_file(edit rng)
+      (at_csv, old_csv) = random_file(edit rng)
+      (out, beside) = ("{round}.svg", "{round}.csv")
+      (has_csv, is_late) = (rng.below(3) > 0, rng.below(2) == 0)
+      command = "--out {out}{if has_csv { " --csv" } else { "" }}"
+
+      started = if is_late { start_command(command) } else { none }
+      if started is some(tool) { expect tool.wait_for_exit(1s) is none }
+      if old_out is some(contents) { write_file(out, contents) }
+      if old_csv is some(contents) { write_file(beside, contents) }
+      (exit_code, message) = if started is some(tool) {
+        tool.type_text(north)
+        tool.close_input()
+        (tool.wait_for_exit(1m) else panic("its input has ended"), tool.stderr())
+      } else {
+        ran = run_command(command, input: north)
+        (ran.exit_code, ran.stderr)
+      }
+
+      if at_out is :other or (has_csv and at_csv is :other | :chart_or_table) {
+        expect exit_code == 2 and message.contains(if at_out is :other { out } else { beside })
+        expect read_file_bytes(out) == old_out and read_file_bytes(beside) == old_csv
+      } else {
+        expect exit_code == 0 and read_file(out) == run_command("north").stdout
+        if has_csv {
+          expect read_file(beside) == run_command("north --csv").stdout
+        }
+
+        if not has_csv { expect read_file_bytes(beside) == old_csv }
+      }
+    }
   })
 }
