@@ -18,7 +18,8 @@ There are none.
 9. The output shows nothing of the counts inside a merged band. They can still affect the bands'
    ends, the marks, the needs' bases, the heaping table and the estimates in other bands: see the first
    of the other rules.
-10. A file of tallies or of needs is never replaced.
+10. Saving replaces only an empty file or one that begins as an earlier result does, and never a file
+    of tallies or of needs.
 11. Smoothing never puts anyone below the youngest or above the oldest age that their site has for
     their sex.
 12. A row under one of the names for a sum that README.md lists is never counted.
@@ -84,14 +85,16 @@ There are none.
 - A bad file of needs is refused even if the chart would be withheld.
 - No site's own counts are published, and nor is the number of estimated people in a figure. Site
   names, and whether a site was smoothed, are published whatever the threshold.
-- A withheld chart or a refused input leaves an existing `--out` file as it was. `--out` never
-  replaces a file that starts with the header of tallies or of needs, whether or not it's an input, and
-  even without `--needs`. So an existing one has to be readable.
-- The same goes for the CSV that `--csv` saves beside `--out`. If either name holds tallies or needs, as
-  in `camp.csv --out camp.svg --csv`, it exits with 2 and saves neither. Any other file there is replaced.
+- A withheld chart or a refused input leaves an existing `--out` file as it was. A file that may not be
+  replaced is reported first, with 2. An existing one has to be readable.
+- A file with the header of tallies or of needs is kept even if its first column's name starts with `<svg`.
+  So is a table or a file of figures that another program has given CR LF line ends or a byte-order mark.
+- A link to the file that standard output or error goes to, such as /dev/stdout after `>> log`, is a
+  stream. It's written to whatever that file holds, except for tallies or needs.
 - A point that starts a file's name counts as its last point, so the CSV beside `.svg` is `.csv`.
 - If the chart or the CSV can't be opened for writing, neither is replaced. Each is saved whole, but a
   crash or a failing disk can leave the new CSV beside the earlier chart. Two runs at once can also
   leave a pair that doesn't match.
-- If one of the two names is a symbolic link to the other, only the CSV is saved, and it exits with 1.
+- If one of the two names is a symbolic link to the other, and that's missing, empty or figures, only the
+  CSV is saved, and it exits with 1.
 - `--out /dev/stdout --csv` exits with 1, since no CSV can be saved beside it.

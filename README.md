@@ -28,7 +28,7 @@ from a site's name.
 
 | Option | Meaning |
 |-|-|
-| `-o`, `--out PATH` | Save the result instead of printing it. It won't replace a file of tallies or of needs. |
+| `-o`, `--out PATH` | Save the result instead of printing it. It only replaces an empty file or an earlier result. |
 | `-k`, `--threshold N` | The smallest count that may be published. The default is 5. |
 | `--bands AGES` | The ages at which the common bands start. The default is every five years to 80+. |
 | `--needs PATH` | Work out the needs in this file, and show them with the chart. |
@@ -37,7 +37,21 @@ from a site's name.
 | `--csv` | Print the figures as CSV instead. With `--out`, save them beside the chart or the table. |
 
 It exits with 1 for a bad row, a file that can't be read or written, or a file of needs with no rows.
-It exits with 2 for a bad option, and 3 if the chart is withheld.
+It exits with 2 for a bad option or a file that it won't replace, and 3 if the chart is withheld.
+
+### What saving replaces
+
+An existing file is replaced only if it's empty, or begins as an earlier result does:
+
+- at `--out`, a chart (starting `<svg`), a table (a first line of just Age, Female and Male, with spaces
+  between them), or figures (exactly their header line);
+- at the name of the CSV beside it, figures only.
+
+Otherwise it exits with 2, names the file, and leaves both names untouched. That goes for a file that
+arrives while the input is being read, too. Devices and pipes are just written to.
+
+Only the beginning counts, so notes that you added below an earlier result are lost with it, and so is
+another program's picture that starts with `<svg`. A file that arrives during the saving itself can be lost.
 
 ## Figures for a spreadsheet
 
@@ -59,8 +73,8 @@ With `--out`, one run saves both, and prints nothing. This saves camp.svg and ca
 
 - `.csv` takes the place of the file name's last point and all after it, or is added if there's no point.
 - If the path itself ends in `.csv`, in any case, only the CSV is saved, at that path.
-- Earlier files with those names are replaced. But if either holds tallies or needs, nothing is saved,
-  and it exits with 2. So don't name the chart after a file of tallies in the same folder.
+- Earlier results with those names are replaced. But if either name has any other file, nothing is saved,
+  and it exits with 2. So don't name the chart after a spreadsheet in the same folder.
 - If either file can't be written, it exits with 1 and names that file.
 - The figures aren't tallies, so save them where `*.csv` won't pick them up as an input next time.
 
@@ -155,7 +169,7 @@ Each proof covers every input on which the program doesn't panic. Three gaps app
 | Worked out person by person and rounded up, a counted need equals its amount or is within its range, wherever in their rows people's ages really are. | That says nothing of an estimated need, or of ages that were recorded wrongly. |
 | A bar's area is in proportion to its people, to a hundredth of a pixel of length. It fits on the axis, and ends at the right place among the ticks. On the same scale, a merged bar is no longer than the longest of its parts. | The numbers on the ticks are only tested. |
 | After its header, the CSV has one line for each published band, in order, with its ages, figures and marks, and nothing else. In one run, the CSV and the chart or table are made from the same figures. | That each is printed or saved in the right place is only tested. |
-| No file is saved but `--out` and, with `--csv`, one more. | That file's name is only tested. **It isn't proved that tallies and needs are never replaced:** see below. |
+| No file is saved but `--out` and, with `--csv`, one more. Each is checked after the input has been read, and nothing is saved once a check has refused. | The second file's name is only tested. **So is the check itself,** which tells an earlier result from any other file. |
 | The chart, the table and the CSV are given nothing about the camp but the published bands, figures and marks, each site's name and indexes and whether it was smoothed, and each need's name, amount and basis. | |
 
 Tests read the SVG and the table back for generated camps. They check each age label, figure, mark,
@@ -163,10 +177,8 @@ heading, key entry and tick against its bar, each need's row, and that the CSV r
 chart. Others check that the output doesn't change when rows of nobody are added, or when people move
 inside a merged band in ways that alter no estimate or index.
 
-Before either file is saved, it's proved to have been checked for tallies and needs, but the check itself
-is only tested. It misses tallies that arrive after the run has started, and some files that would be
-refused as an input, such as one with two columns of the same name. Those are replaced, so keep the
-results away from the tallies. REVIEWS.md has examples.
+Tests put generated files at both names, before and during a run, and check that they're replaced just
+when each is empty or an earlier result.
 
 Tests also show that a crash or a failing disk leaves each saved file whole. One may then be new and the
 other old, so run it again.

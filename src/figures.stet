@@ -4,6 +4,9 @@ import ./pyramid { Pyramid }
 // Ages take two columns, since a spreadsheet turns 5-9 into a date.
 const header = "first_age,last_age,female,male,female_basis,male_basis\n"
 
+// True if `text` starts as the figures do.
+pub fn has_header(text: Str) -> Bool { text.cut('\n').0 == header.trim() }
+
 pub fn render(pyramid: Pyramid) -> Text {
   // After the header, there's a line for each published band, in order, and nothing else.
   claim result == header.bytes + first_lines(pyramid, pyramid.published.cohorts.size)

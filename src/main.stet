@@ -2,6 +2,7 @@
 //
 // Reads the intake sites' tallies, and prints or saves their population pyramid.
 import cli
+import file_details
 import io
 import system
 import ./ages
@@ -77,20 +78,44 @@ fn bad_line(name: Str, line: Int, message: Str) -> Failure {
   :bad_input("{name}: line {line}: {message}")
 }
 
-// This goes by what's in the file. Its name can't tell whether it's being piped in, or was meant as
-// an input, as in `-o *.csv`.
-fn refuse_to_replace_inputs(path: Path, description: Str) {
+type Place = at_out | beside_out
+
+// Fails unless saving at `path` would replace nothing, or only an earlier result. This goes by
+// what's in the file. Its name can't tell whether it's being piped in, or was meant as an input, as
+// in `-o *.csv`.
+fn check_replaceable(path: Path, place: Place) {
   // Reading a pipe or a terminal would wait.
   if io.stat(path)?.kind != :file { return }
 
   text = io.read(path).utf8_lossy()
-  if tallies.has_header(text) {
-    fail Failure.bad_option("{description} is a file of tallies, which would be lost")
+  problem = if tallies.has_header(text) {
+    "is a file of tallies"
+  } else if needs.has_header(text) {
+    "is a file of needs"
+  } else if text.is_empty() or figures.has_header(text) or is_standard_stream(path) {
+    return
+  } else if place is :beside_out {
+    "isn't an earlier file of figures"
+  } else if chart.has_start(text) or report.has_header(text) {
+    return
+  } else {
+    "isn't an earlier chart, table or file of figures"
   }
 
-  if needs.has_header(text) {
-    fail Failure.bad_option("{description} is a file of needs, which would be lost")
-  }
+  option = if place is :at_out { "--out" } else { "--csv" }
+  fail Failure.bad_option("{path}, where {option} would save, {problem}, and would be lost")
+}
+
+// True for a link such as /dev/stdout. Even if that leads to a file, as after `>> log`, saving
+// writes to the stream and replaces nothing.
+fn is_standard_stream(path: Path) -> Bool {
+  file_details.metadata(path, follow: false)?.kind == :link
+    and (io.is_same_file(path, "/dev/stdout") or io.is_same_file(path, "/dev/stderr"))
+}
+
+fn check_outputs(out: Path?, beside: Path?) {
+  if out is some(path) { check_replaceable(path, :at_out) }
+  if beside is some(path) { check_replaceable(path, :beside_out) }
 }
 
 // Where the CSV goes if it's saved as a second file, beside --out.
@@ -135,23 +160,28 @@ fn run(options: Options) {
     last pyramid.build returned some(_) and read_tallies returned _ and read_tallies never failed
   }
 
-  // Only --out and the CSV beside it are saved, and only if they didn't hold tallies or needs.
+  // Only --out and the CSV beside it are saved.
   claim before io.save_or_print(target, _) {
-    if target is some(path) {
-      (identical(target, options.out?.path())
-          or (options.csv and last csv_beside_out returned found and identical(found, target)))
-        and any refuse_to_replace_inputs(checked, _) returned _ { identical(checked, path) }
-    }
+    target is none
+      or identical(target, options.out?.path())
+      or (options.csv and last csv_beside_out returned found and identical(found, target))
   }
 
-  // A file can arrive while the input is being read, so it's checked after that.
+  // A file can arrive while the input is being read, so each is checked after that.
   claim before io.save_or_print(target, _) {
     if target is some(path) {
-      after read_tallies(_) returned _ {
-        any refuse_to_replace_inputs(checked, _) returned _ { identical(checked, path) }
+      read_tallies returned _ and after read_tallies(_) returned _ {
+        any check_replaceable(checked, place) returned _ {
+          identical(checked, path)
+            and (place is :beside_out or identical(target, options.out?.path()))
+        }
       }
     }
   }
+
+  // If either file is refused, neither is saved.
+  claim before io.save_or_print(_, _) { check_replaceable never failed }
+  claim before check_replaceable(_, _) { io.save_or_print never called }
 
   // The tallies are the last of the input.
   claim before read_needs(_) { read_tallies never called }
@@ -178,10 +208,7 @@ fn run(options: Options) {
     else fail Failure.bad_option("--bands needs ages that rise from 0, such as 0,5,12,18,60")
   out = options.out?.path()
   beside = csv_beside_out(options)
-  if out is some(path) { refuse_to_replace_inputs(path, "--out") }
-  if beside is some(path) {
-    refuse_to_replace_inputs(path, "{path}, where --csv would save,")
-  }
+  check_outputs(out, beside)  // This is so that a mistake is reported without waiting for input.
 
   wanted = read_needs(options.needs)
   sites = read_tallies(options.files).sites()
@@ -194,6 +221,7 @@ fn run(options: Options) {
     chart.render(built, options.title)
   }
 
+  check_outputs(out, beside)
   if out is some(path) and beside is some(csv_path) {
     save_both(path, output, csv_path, figures.render(built))
   } else {

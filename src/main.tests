@@ -22,6 +22,9 @@ const south = """
   South,m,18+,7
   """
 
+// A result that may be replaced, under either name.
+const last_month = csv_of(["0,,7,8,counted,counted"])
+
 fn with_tool(scene: fn()) {
   scenarios.run(main, autostart: false, files: [("north", north), ("south", south)], scene)
 }
@@ -104,12 +107,12 @@ test "a withheld chart prints and saves nothing" with scenarios {
 
 test "a withheld chart or a refused input leaves the saved file as it was" with scenarios {
   with_tool(() => {
-    write_file("out", "last month's")
+    write_file("out", last_month)
     expect run_command("north -k 13 -o out").exit_code == 3
     expect run_command("north west -o out").exit_code == 1
     expect run_command("north south north -o out")
       == refusal(1, "north: line 2: age 0 overlaps age 0, which this site already has for this sex")
-    expect read_file("out") == "last month's"
+    expect read_file("out") == last_month
   })
 }
 
@@ -148,7 +151,7 @@ test "a bad option exits with 2" with scenarios {
     expect run_command("north --bands 5,10")
       == refusal(2, "--bands needs ages that rise from 0, such as 0,5,12,18,60")
     expect run_command("north south -o ./south")
-      == refusal(2, "--out is a file of tallies, which would be lost")
+      == refusal(2, "./south, where --out would save, is a file of tallies, and would be lost")
     expect read_file("south") == south
   })
 }
@@ -164,7 +167,7 @@ test "--out doesn't replace tallies that aren't named as an input" with scenario
 
 test "whatever fails, the saved file is the old one or the new one" with scenarios {
   with_tool(() => {
-    write_file("out", "last month's")
+    write_file("out", last_month)
     check_all_or_nothing("north -o out")
   })
 }
@@ -423,8 +426,9 @@ test "--out doesn't replace needs, whether or not they're an input" with scenari
   with_tool(() => {
     contents = needs_header + each("Water,all,0+,15,1", "Water,everyone", "")
     write_file("needs", contents)
-    expect run_command(each("north --needs needs -o ./needs", "north -o needs"))
-      == refusal(2, "--out is a file of needs, which would be lost")
+    (inputs, out) = each(("north --needs needs", "./needs"), ("north", "needs"))
+    expect run_command("{inputs} -o {out}")
+      == refusal(2, "{out}, where --out would save, is a file of needs, and would be lost")
     expect read_file("needs") == contents
   })
 }
@@ -690,12 +694,12 @@ test "needs cut the CSV's bands, and aren't listed in it" with scenarios {
 
 test "a withheld chart prints and saves no figures" with scenarios {
   with_tool(() => {
-    write_file("old.csv", "last month's")
+    write_file("old.csv", last_month)
     out = each("", " -o new.svg", " -o new.csv", " -o old.svg", " -o old.csv")
     expect run_command("--csv{out}", input: tallies_of("f,0-17,40 f,18+,60 m,0-17,2 m,18+,2"))
       == refusal(3, "the chart is withheld: even with all ages merged, a count is below 5")
     for name in ["new.svg", "new.csv", "old.svg"] { expect read_file(name) is none }
-    expect read_file("old.csv") == "last month's"
+    expect read_file("old.csv") == last_month
   })
 }
 
@@ -773,10 +777,11 @@ test "the figures never replace tallies or needs, whether or not they're an inpu
       ("needs", water, "north"),
     )
     write_file("camp.csv", contents)
-    reason = "is a file of {kind}, which would be lost"
+    reason = "is a file of {kind}, and would be lost"
     expect run_command("{inputs} --csv -o camp.svg")
       == refusal(2, "camp.csv, where --csv would save, {reason}")
-    expect run_command("{inputs} --csv -o camp.csv") == refusal(2, "--out {reason}")
+    expect run_command("{inputs} --csv -o camp.csv")
+      == refusal(2, "camp.csv, where --out would save, {reason}")
     expect read_file("camp.csv") == contents and read_file("camp.svg") is none
 
     expect run_command("{inputs} --csv -o south").exit_code == 2
@@ -787,7 +792,7 @@ test "the figures never replace tallies or needs, whether or not they're an inpu
 test "if either file can't be written, it's named, and the other is left as it was" with scenarios {
   with_tool(() => {
     (blocked, other) = each(("camp.svg", "camp.csv"), ("camp.csv", "camp.svg"))
-    write_file(other, "last month's")
+    write_file(other, last_month)
     if each(true, false) {
       write_file("{blocked}/inside", "")
     } else {
@@ -799,7 +804,7 @@ test "if either file can't be written, it's named, and the other is left as it w
     expect ran.exit_code == 1
       and ran.stdout == ""
       and ran.stderr.starts_with("pyramid: {blocked}: ")
-    expect read_file(other) == "last month's" and file_count() == earlier_count
+    expect read_file(other) == last_month and file_count() == earlier_count
   })
 }
 
@@ -816,7 +821,7 @@ test "--csv exits with 1 if --out is in a missing folder, or has no file name" w
 
 test "whatever fails, the saved figures are the old ones or the new ones" with scenarios {
   with_tool(() => {
-    write_file("camp.csv", "last month's")
+    write_file("camp.csv", last_month)
     check_all_or_nothing("north --csv -o camp.csv")
   })
 }
@@ -824,7 +829,7 @@ test "whatever fails, the saved figures are the old ones or the new ones" with s
 test "whatever fails, each of the two files is the old one or the new one" with scenarios {
   set_time_limit(120s)
   with_tool(() => {
-    for name in ["camp.svg", "camp.csv"] { write_file(name, "last month's") }
+    for name in ["camp.svg", "camp.csv"] { write_file(name, last_month) }
     check_all_or_nothing("north --csv -o camp.svg", ignored_files: [each("camp.svg", "camp.csv")])
   })
 }

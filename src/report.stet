@@ -5,6 +5,14 @@ import ./heaping
 import ./planning { Requirement }
 import ./pyramid { Pyramid }
 
+const headings: List<Text> = ["Age", "Female", "Male"]
+
+// True if `text` starts as a table does, however wide its columns are.
+pub fn has_header(text: Str) -> Bool {
+  first_line = text.cut('\n').0
+  first_line.split(' ').filter(word => not word.is_empty()).join(" ") == headings.join(" ")
+}
+
 pub fn render(pyramid: Pyramid) -> Text {
   key = Certainty.all
     .filter(grade => grade != :counted)
@@ -16,7 +24,7 @@ pub fn render(pyramid: Pyramid) -> Text {
 }
 
 fn counts_table(pyramid: Pyramid) -> Text {
-  var rows: List<List<Text>> = [["Age", "Female", "Male"]]
+  var rows: List<List<Text>> = [headings]
   for at, cohort in pyramid.published.cohorts {
     rows.push([cohort.ages.label(), pyramid.figure(at, :female), pyramid.figure(at, :male)])
   }

@@ -74,6 +74,18 @@ echo earlier > log
 expect_text log earlier
 expect_text log '</svg>'
 
+# That goes for any link to a stream, but not for the name of the file that the stream goes to.
+ln -s /dev/stderr errors
+echo earlier > log
+"$PROGRAM" in -o errors 2>> log
+expect_text log earlier
+expect_text log '</svg>'
+echo earlier > log
+ln -sf log link
+expect_exit 2 sh -c '"$PROGRAM" in -o log >> log'
+expect_exit 2 "$PROGRAM" in -o link
+test "$(cat log)" = earlier
+
 mkfifo pipe
 timeout 30 cat pipe > piped &
 expect_exit 0 timeout 30 "$PROGRAM" in -o pipe
