@@ -945,3 +945,30 @@ test "files are replaced just when each is empty or an earlier result, whenever 
     }
   })
 }
+
+test "ditto marks that would swallow a row are refused" with scenarios {
+  with_tool(() => {
+    input =
+      "site,sex,age,count,note\nA,f,0-4,100,by Ali\nA,m,0-4,100,\"\nA,f,5+,500,\"\nA,m,5+,480,\n"
+    problem =
+      "a quoted cell spans lines and has three or more separators: a stray quote may be hiding rows"
+    expect run_command("--csv --bands 0,5", input)
+      == refusal(1, "standard input: line 3: {problem}")
+
+    write_file(
+      "needs.csv",
+      "need,sex,age,amount,per,note\nGrain,all,0-4,0.3,1,\"\nGrain,all,5+,0.45,1,\"\n",
+    )
+    expect run_command("north --needs needs.csv") == refusal(1, "needs.csv: line 2: {problem}")
+  })
+}
+
+test "a note can span lines, or have many commas" with scenarios {
+  with_tool(() => {
+    input =
+      "site,sex,age,count,note\nA,f,0-4,100,\"Ali, Monday\nSara, Friday\"\nA,m,0-4,90,\"\"\"\"\n"
+        + "A,f,5+,500,\"blocks 1, 2, 3, 4\"\nA,m,5+,480,\n"
+    expected = csv_of(["0,4,100,90,counted,counted", "5,,500,480,counted,counted"])
+    expect run_command("--csv --bands 0,5", input) == CommandResult { stdout: expected }
+  })
+}
