@@ -31,6 +31,7 @@ There are none.
 16. Needs never get a chart withheld, or put a published count below the threshold.
 17. The CSV has exactly the bands, figures and marks of the chart made with the same options.
 18. A withheld chart prints and saves no figures.
+19. A stray quote never hides a row: every row is counted, or the input is refused.
 
 ## Other rules
 
@@ -59,6 +60,7 @@ There are none.
 - Columns can be in any order and case, and others are ignored, but no two can have the same name.
   The separator can be a comma, a semicolon, a tab or a bar. It's guessed, and a file is refused if
   the guess is wrong, as when a semicolon file's header has more commas than semicolons.
+- A quoted cell spans lines if it has an LF or a CR, even one by itself.
 - Heaping is measured only on 30 people or more, and only in the five-year windows around 25, 30, …
   60 that are within the site's ages and that no broad row reaches into. "Chance" means within two
   standard deviations.

@@ -26,6 +26,11 @@ matter. A sum under any other name, such as "Sub-total" or one in Arabic, is sti
 The invisible direction marks that Arabic, Persian and Urdu spreadsheets put in a cell are dropped
 from a site's name.
 
+Two stray quotes, such as ditto marks, would make one cell of the rows between them. So a quoted cell is
+refused if it spans lines and holds three or more of the file's separators, in any column of tallies or
+needs, header included. The message gives the line where its row starts. A harmless long note can be
+refused too: put it on one line, or take out its separators.
+
 | Option | Meaning |
 |-|-|
 | `-o`, `--out PATH` | Save the result instead of printing it. It only replaces an empty file or an earlier result. |
@@ -156,7 +161,7 @@ Each proof covers every input on which the program doesn't panic. Three gaps app
 
 | Proved | Where the proof stops |
 |-|-|
-| Each row of tallies that isn't empty is counted once, under its own site and sex, or else the input is refused. No two rows for one site and sex overlap. | A quoted cell can span lines. So lines between two stray quotes, such as ditto marks, aren't rows, and are left out without warning. A site whose spellings aren't matched is taken for two. |
+| Each row of tallies that isn't empty is counted once, under its own site and sex, or else the input is refused. No counted row has a cell that spans lines and holds three separators. No two rows for one site and sex overlap. | That this leaves stray quotes no way to hide a row is only tested, as is refusing such a cell in a header or in needs. A site whose spellings aren't matched is taken for two. |
 | No row is counted under a site whose name matches the list of names for a sum. | What's on the list is only tested. |
 | Smoothing and dividing keep each site's total for each sex, in whole people. The published figures add up to the recorded total for each sex. | |
 | No published figure is below the threshold. The chart is withheld just when either sex has fewer people than that in all, and then no chart or figures are printed or saved. Needs don't change either rule. | That merging keeps the needs' cuts, and as many bands as it can between them, is only tested. |

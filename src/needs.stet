@@ -110,6 +110,7 @@ pub fn cuts(needs: [Need]) -> List<Age> {
 
 pub type Problem =
   | bad_csv(csv.ErrorKind)
+  | stray_quote
   | missing_column(Text)
   | no_rows
   | no_name
@@ -123,6 +124,7 @@ pub type Problem =
 pub fn Problem.message(self) -> Text {
   match self {
     :bad_csv(kind) => tallies.Problem.bad_csv(kind).message()
+    :stray_quote => tallies.Problem.stray_quote.message()
     :missing_column(name) => tallies.Problem.missing_column(name).message()
     :no_rows => "there are no needs after the header"
     :no_name => "the need has to have a name, on one line"
@@ -146,18 +148,25 @@ pub fn has_header(text: Str) -> Bool { sheet.has_header(text, required_columns) 
 pub fn read_csv(text: Str) -> List<Need> {
   var needs_by_key = Map<Text, Need>()
   {
-    var reader = sheet.read_header(text, required_columns) catch sheet.MissingColumn(missing) {
+    separator = csv.guess_separator(text)
+    var reader = sheet.read_header(
+      text, separator, required_columns,
+    ) catch sheet.MissingColumn(missing) {
       fail BadLine { line: 1, problem: :missing_column(missing.name) }
     }
 
-    while reader.next() {
+    while sheet.next_row(edit reader, separator) {
       if sheet.is_empty_row(reader.names, reader.row, "need") { continue }
       add_line(edit needs_by_key, reader.names, reader.row) catch problem {
         fail BadLine { line: reader.line, problem }
       }
     }
-  } catch csv.ParseError(e) {
-    fail BadLine { line: e.line, problem: :bad_csv(e.kind) }
+  } catch e {
+    fail match e {
+      csv.ParseError(bad) => BadLine { line: bad.line, problem: :bad_csv(bad.kind) }
+      sheet.StrayQuote(stray) => BadLine { line: stray.line, problem: :stray_quote }
+      BadLine(bad) => bad
+    }
   }
 
   if needs_by_key.is_empty() { fail BadLine { line: 1, problem: :no_rows } }

@@ -101,3 +101,9 @@ test "a quoted note is refused just if it spans lines and has three separators" 
     }
   }
 }
+
+test "stray quotes around a whole file are reported, though they hide its separator" {
+  text = "\"site;sex;age;count\nA;f;0+;7\"\n".replace(";", each(",", ";", "\t", "|"))
+  var intake = tallies.Intake.new()
+  expect intake.add_csv(text) fails tallies.BadLine { line: 1, problem: :stray_quote }
+}

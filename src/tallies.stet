@@ -63,6 +63,7 @@ pub fn Site.rows(self, sex: Sex) -> [Row] {
 
 pub type Problem =
   | bad_csv(csv.ErrorKind)
+  | stray_quote
   | missing_column(Text)
   | no_site
   | sum_as_site
@@ -75,6 +76,8 @@ pub type Problem =
 pub fn Problem.message(self) -> Text {
   match self {
     :bad_csv(kind) => "{kind.message()}"
+    :stray_quote =>
+      "a quoted cell spans lines and has three or more separators: a stray quote may be hiding rows"
     :missing_column(name) => "there's no column called {name}"
     :no_site => "the site needs a name, on one line"
     :sum_as_site => "the site's name looks like a sum: remove those rows or rename the site"
@@ -141,21 +144,24 @@ pub fn Intake.add_csv(edit self, text: Str) {
   }
 
   {
-    var reader = sheet.read_header(text, required_columns) catch sheet.MissingColumn(missing) {
+    separator = csv.guess_separator(text)
+    var reader = sheet.read_header(
+      text, separator, required_columns,
+    ) catch sheet.MissingColumn(missing) {
       fail BadLine { line: 1, problem: :missing_column(missing.name) }
     }
 
     spec header = Header { columns: reader.names }
-    spec separator = reader.separator_byte()
     spec table = csv.table_of(reader.remaining(), separator)
     spec var lines = List<Line>()
-    while reader.next() {
+    while sheet.next_row(edit reader, separator) {
       invariant reader.names == header.columns
       invariant reader.separator_byte() == separator and not reader.is_exact()
       invariant lines.size <= table.size
         and csv.table_of(reader.remaining(), separator) == table[lines.size..]
       invariant csv.has_same_cells(lines.map(line => line.cells), table[..lines.size])
       invariant every line in lines { is_read_from(header, line) }
+      invariant every line in lines { sheet.hides_no_row(line.cells, separator) }
       invariant has_added(old self, self, lines)
 
       spec before = self
@@ -177,8 +183,12 @@ pub fn Intake.add_csv(edit self, text: Str) {
     spec file = File { header, lines }
     prove is_reading_of(text, file)
     prove has_added(old self, self, file.lines)
-  } catch csv.ParseError(e) {
-    fail BadLine { line: e.line, problem: :bad_csv(e.kind) }
+  } catch e {
+    fail match e {
+      csv.ParseError(bad) => BadLine { line: bad.line, problem: :bad_csv(bad.kind) }
+      sheet.StrayQuote(stray) => BadLine { line: stray.line, problem: :stray_quote }
+      BadLine(bad) => bad
+    }
   }
 }
 
@@ -252,12 +262,15 @@ spec data File { header: Header, lines: List<Line> }
 data Header { columns: List<Text> }
 data Line { cells: List<Text>, entry: Entry? }
 
-// True if `file` has just the lines that the CSV format finds after the header of `text`.
+// True if `file` has just the lines that the CSV format finds after the header of `text`, and
+// none of them has other rows inside a quoted cell.
 spec fn is_reading_of(text: Str, file: File) -> Bool {
   table = csv.table_of(csv.without_bom(text, true), csv.guess_separator(text))
   table.size > 0
     and csv.has_same_cells(file.lines.map(line => line.cells), table[1..])
-    and every line in file.lines { is_read_from(file.header, line) }
+    and every line in file.lines {
+      is_read_from(file.header, line) and sheet.hides_no_row(line.cells, csv.guess_separator(text))
+    }
 }
 
 spec fn is_read_from(header: Header, line: Line) -> Bool {
