@@ -972,3 +972,53 @@ test "a note can span lines, or have many commas" with scenarios {
     expect run_command("--csv --bands 0,5", input) == CommandResult { stdout: expected }
   })
 }
+
+test "rows that are repeated under another spelling of their site are refused" with scenarios {
+  with_tool(() => {
+    (one, other) = each(
+      ("Kilis", "KİLİS"),
+      ("Adıyaman", "ADIYAMAN"),
+      ("Μόρια", "ΜΟΡΙΑ"),
+      ("Cox's Bazar", "Cox’s Bazar"),
+      ("دوميز", "دومیز"),
+    )
+    rows = [one, other].flat_map(name => ["{name},f,0+,100", "{name},m,0+,100"])
+    expect tabulate("0", rows) == refusal(
+      1,
+      "standard input: line 4: age 0+ overlaps age 0+, which this site already has for this sex",
+    )
+  })
+}
+
+test "a site is shown as it was first spelled, and other look-alikes stay apart" with scenarios {
+  with_tool(() => {
+    spellings = [
+      ("Adıyaman", "ADIYAMAN"),
+      ("Cox's Bazar", "Cox’s Bazar"),
+      ("Mae La-2", "Mae La–2"),
+      ("Μόρια", "ΜΟΡΙΑ"),
+      ("كركوك دوميز", "کرکوک دومیز"),
+      ("Reo", "Reo"),
+      ("Réo", "Réo"),
+    ]
+    rows = spellings.flat_map(((first, second)) => ["{first},f,0+,10", "{second},m,0+,20"])
+    expected = """
+      Age  Female  Male
+      0+       70   140
+      All      70   140
+
+      * partly estimated, ** mostly estimated
+
+      Whipple's index  Female        Male
+      Adıyaman         not measured  not measured
+      Cox's Bazar      not measured  not measured
+      Mae La-2         not measured  not measured
+      Reo              not measured  not measured
+      Réo              not measured  not measured
+      Μόρια            not measured  not measured
+      كركوك دوميز      not measured  not measured
+
+      """
+    expect tabulate("0", rows) == CommandResult { stdout: expected }
+  })
+}
