@@ -48,7 +48,9 @@ There are none.
 - A site's rows for one sex can't overlap or repeat, even across files. That catches "0-5, 5-10", a
   total over all ages, and a file that's given twice. A site with two separate lists needs two names.
 - Site names that differ only in case, in invisible characters, or in the kind or number of spaces
-  around their words are one site. Sites are listed by name, as it was first spelled.
+  around their words are one site. Sites are shown as first spelled, and listed in the order of their
+  names as they're matched.
+- The Greek accents are the acute, the grave and the circumflex. A breathing, as in Ἀ, still counts.
 - The direction marks are U+061C, U+200E, U+200F, U+202A to U+202E, and U+2066 to U+2069. They're
   dropped from a site's name before it's trimmed, checked, matched or published. So a name of only
   marks is refused as an empty one is, and a row with nothing else in any cell is skipped as an empty

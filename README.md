@@ -26,6 +26,18 @@ matter. A sum under any other name, such as "Sub-total" or one in Arabic, is sti
 The invisible direction marks that Arabic, Persian and Urdu spreadsheets put in a cell are dropped
 from a site's name.
 
+When names of sites, sums or needs are matched, case doesn't count, and nor do accents and diaereses on
+Greek letters. Each of these groups is one character:
+
+- i, ı, I and İ;
+- the apostrophes U+0027, U+2018 and U+2019;
+- the hyphens and dashes U+002D and U+2010 to U+2014;
+- yeh, U+064A and U+06CC;
+- kaf, U+0643 and U+06A9.
+
+A name is shown as it was first spelled. **Other spellings still make two sites,** as `Réo` and `Reo` do,
+so rows that are repeated under them are counted twice. Look through the sites that the result lists.
+
 Two stray quotes, such as ditto marks, would make one cell of the rows between them. So a quoted cell is
 refused if it spans lines and holds three or more of the file's separators, in any column of tallies or
 needs, header included. The message gives the line where its row starts. A harmless long note can be
