@@ -1022,3 +1022,28 @@ test "a site is shown as it was first spelled, and other look-alikes stay apart"
     expect tabulate("0", rows) == CommandResult { stdout: expected }
   })
 }
+
+test "an option that's given twice is refused, in either spelling, even with the same value"
+    with scenarios {
+  with_tool(() => {
+    write_file("food", "{needs_header}Grain kg,all,0+,0.45,1\n")
+    write_file("water", "{needs_header}Water liters,all,0+,15,1\n")
+    (option, twice) = each(
+      ("--needs", "--needs food --needs water"),
+      ("--needs", "--needs food -o out --needs=food"),
+      ("-k", "-k 100 -k 5"),
+      ("-k", "--threshold 5 -k5"),
+      ("--threshold", "-k 5 --threshold 5"),
+      ("-o", "-o out -o other"),
+      ("--out", "-o out --out out"),
+      ("--bands", "--bands 0,5 --bands 0"),
+      ("--title", "--title May --title June"),
+      ("--text", "--text --text"),
+      ("--csv", "--csv -o out --csv"),
+    )
+    earlier_count = file_count()
+    ran = run_command("north {twice}")
+    expect ran.exit_code == 2 and ran.stdout == "" and file_count() == earlier_count
+    expect ran.stderr.contains("{option} was given twice")
+  })
+}
