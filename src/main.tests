@@ -1031,10 +1031,10 @@ test "an option that's given twice is refused, in either spelling, even with the
     (option, twice) = each(
       ("--needs", "--needs food --needs water"),
       ("--needs", "--needs food -o out --needs=food"),
-      ("-k", "-k 100 -k 5"),
-      ("-k", "--threshold 5 -k5"),
+      ("--threshold", "-k 100 -k 5"),
+      ("--threshold", "--threshold 5 -k5"),
       ("--threshold", "-k 5 --threshold 5"),
-      ("-o", "-o out -o other"),
+      ("--out", "-o out -o other"),
       ("--out", "-o out --out out"),
       ("--bands", "--bands 0,5 --bands 0"),
       ("--title", "--title May --title June"),
@@ -1045,5 +1045,29 @@ test "an option that's given twice is refused, in either spelling, even with the
     ran = run_command("north {twice}")
     expect ran.exit_code == 2 and ran.stdout == "" and file_count() == earlier_count
     expect ran.stderr.contains("{option} was given twice")
+  })
+}
+
+test "every option that the help lists is refused the second time" with scenarios {
+  with_tool(() => {
+    lines = run_command("--help").stdout.lines().filter(line => line.trim().starts_with("-"))
+    expect lines.size >= 7
+    for line in lines {
+      // That's the option's names, and then a word for its value if it takes one.
+      usage = line.trim().cut_text("  ").0.replace(",", "")
+      names = usage.words().filter(word => word.starts_with("-"))
+      long_name = names[names.size - 1]
+      if long_name == "--help" { continue }
+
+      value = if usage.words().count() > names.size { " 5" } else { "" }
+      for first in names {
+        for second in names {
+          expect run_command("{first}{value} north {second}{value}")
+            == refusal(2, "{long_name} was given twice (see --help)")
+        }
+      }
+    }
+
+    expect read_file("5") is none
   })
 }
