@@ -53,6 +53,8 @@ refused too: put it on one line, or take out its separators.
 | `--text` | Write the figures as a plain table instead of SVG. |
 | `--csv` | Print the figures as CSV instead. With `--out`, save them beside the chart or the table. |
 
+An option that's given twice is refused, in either spelling, even with the same value.
+
 It exits with 1 for a bad row, a file that can't be read or written, or a file of needs with no rows.
 It exits with 2 for a bad option or a file that it won't replace, and 3 if the chart is withheld.
 

@@ -229,6 +229,21 @@ fn run(options: Options) {
   }
 }
 
+fn read_options() -> Options {
+  options = cli.read<Options>("pyramid", reject_repeats: true)
+
+  // That still lets a flag be repeated. Up to `--`, whatever starts with two dashes is an option.
+  var seen = Set<Text>()
+  for argument in Env.args() {
+    if argument == "--" { break }
+    if argument.starts_with("--") and not seen.add(argument) {
+      fail cli.invalid("pyramid", "{system.unquoted_line(argument)} was given twice")
+    }
+  }
+
+  options
+}
+
 fn report_error(exit_code: u8, message: Str) -> u8 {
   io.report(exit_code, "pyramid: {system.unquoted_line(message)}")
 }
@@ -237,7 +252,7 @@ fn main() -> u8 {
   // The limits allow any file, so it's the claims on `run` that say which can change.
   claim never uses files except [run]
 
-  options = cli.read<Options>("pyramid") catch e { return cli.report(e) }
+  options = read_options() catch e { return cli.report(e) }
   run(options) catch e {
     return match e {
       io.Error(reason) => report_error(1, reason.unquoted())

@@ -1071,3 +1071,10 @@ test "every option that the help lists is refused the second time" with scenario
     expect read_file("5") is none
   })
 }
+
+test "a file or a title that's named like an option doesn't repeat it" with scenarios {
+  with_tool(() => {
+    write_file("--text", north)
+    expect run_command("--text --title=--text -- --text") == run_command("north --text")
+  })
+}
