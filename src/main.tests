@@ -1078,3 +1078,16 @@ test "a file or a title that's named like an option doesn't repeat it" with scen
     expect run_command("--text --title=--text -- --text") == run_command("north --text")
   })
 }
+
+test "four people set no slope and five do, whatever the threshold" with scenarios {
+  with_tool(() => {
+    camp = tallies_of("f,17,4 f,18-59,4200 f,60,1 m,17,5 m,18-59,4200")
+    expected = csv_of([
+      "0,24,704,212,mostly estimated,mostly estimated",
+      "25,49,2500,2691,mostly estimated,mostly estimated",
+      "50,,1001,1302,mostly estimated,mostly estimated",
+    ])
+    expect run_command("--csv --bands 0,25,50{each("", " -k 1", " -k 100")}", input: camp)
+      == CommandResult { stdout: expected }
+  })
+}

@@ -95,3 +95,8 @@ test "nobody in any camp is put outside the ages that their site has for their s
     }
   }
 }
+
+test "one person doesn't tilt the large row beside them" {
+  expect redistribute([row("17", 1), row("18-59", 4200)], bands("0,18,25")) == [1, 700, 3500]
+  expect redistribute([row("6-17", 1200), row("18", 1)], bands("0,15,18")) == [900, 300, 1]
+}
