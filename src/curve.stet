@@ -54,3 +54,9 @@ fn height_between(from: Point, to: Point, age: F64) -> F64 {
   progress = (age - from.age) / (to.age - from.age)
   from.people_per_year + (to.people_per_year - from.people_per_year) * progress
 }
+
+// Rows of fewer than five people can come, go or change, and a row's weights stay the same.
+pub proof fn small_rows_set_no_slope(row: Row, rows: [Row], changed: [Row]) {
+  require rows.filter(other => other.people >= 5) == changed.filter(other => other.people >= 5)
+  claim year_weights(row, rows) == year_weights(row, changed)
+}

@@ -100,3 +100,16 @@ test "one person doesn't tilt the large row beside them" {
   expect redistribute([row("17", 1), row("18-59", 4200)], bands("0,18,25")) == [1, 700, 3500]
   expect redistribute([row("6-17", 1200), row("18", 1)], bands("0,15,18")) == [900, 300, 1]
 }
+
+test "in any camp, a broad row is divided as it would be without the other rows of fewer than five" (
+  seed: u32,
+) {
+  for rows in random_camp(seed).flat_map(site => [copy site.female.rows, copy site.male.rows]) {
+    counts = redistribute(rows, helpers.single_years())
+    for broad in rows.filter(row => row.people > 0 and not row.ages.is_single_year()) {
+      fewer = rows.filter(other => other == broad or other.people >= 5)
+      Band { first, last } = broad.ages
+      expect counts[first..=last] == redistribute(fewer, helpers.single_years())[first..=last]
+    }
+  }
+}
