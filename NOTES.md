@@ -32,14 +32,15 @@ There are none.
 17. The CSV has exactly the bands, figures and marks of the chart made with the same options.
 18. A withheld chart prints and saves no figures.
 19. A stray quote never hides a row: every row is counted, or the input is refused.
+20. A row of fewer than five people never changes how another broad row is divided.
 
 ## Other rules
 
 - Figures are exact, with no rounding or noise, even though an estimate can hint at a small count.
-  With 1,000 girls aged 0-9, and 1, 2, 3 or 4 aged 10, the figure for 0-4 is 645, 643, 641 or 640,
-  though age 10 is in a merged band. An index can hint too: with 32 women in all, 167 is 10 of 30,
-  which leaves two outside the sample. And whether a round age is measured or smoothed can hint at a
-  site's youngest or oldest age. README.md has to warn of such hints.
+  With a threshold of 10, 1,000 girls aged 0-9, and 5, 6, 7, 8 or 9 aged 10, the figure for 0-4 is 638,
+  636, 634, 632 or 630, though age 10 is in a merged band. An index can hint too: with 32 women in all,
+  167 is 10 of 30, which leaves two outside the sample. And whether a round age is measured or smoothed
+  can hint at a site's youngest or oldest age. README.md has to warn of such hints.
 - Zero is below the threshold, so an empty band is merged away. A population of only one sex never
   gets a chart, and a site where every measured age is round has its index withheld.
 - A row of unknown age, or of another or unknown sex, is refused.

@@ -151,6 +151,11 @@ one with needs and one without. Put all the needs in one file, and publish only 
    nobody, so a round age beside the gap can look heaped and be smoothed into it.
 2. **Broad bands** are divided in whole people, along a slope between the site's neighboring bands.
    An open band such as 60+ thins out toward age 90.
+
+   A row of fewer than five people sets no slope for its neighbors, whatever the threshold. That side is
+   level, as it is beside a row of nobody. Those people are still counted, and still widen their site's
+   ages. **Five people can still tilt a large row:** of 4,200 women aged 18-59, 700 are put at 18–24, but
+   only 207 if the site also has five girls of 17.
 3. **Small bands** are merged until both sexes reach the threshold in every band. If either sex has
    too few people in all, the chart is withheld. With needs, the whole stretches between their cuts
    are merged first, and then the bands inside each, so a cut is only lost if a stretch is too small.
@@ -182,6 +187,7 @@ Each proof covers every input on which the program doesn't panic. Three gaps app
 | A measured heaping index is shown just when those who gave a round age, and those who didn't, both reach the threshold. | Counting those two groups is only tested. |
 | Each age is in exactly one published band. A merged band has just the people of the bands that went into it. | That the bands are cut where the needs' ages start and end is only tested. |
 | Nobody is moved to a band that their row rules out, except by up to two years from a round age. Ages are only smoothed where heaping was detected. | The index, which ages it's measured on, when heaping counts as detected, how many people are moved, and the slope that divides a broad row are only tested. |
+| Rows of fewer than five people never change the slope that's worked out for another row. | That the row's people are then divided in the same way, even at a site that's smoothed, is only tested. So is that five people do set a slope. |
 | Before merging, nobody is put in a band that's wholly below the youngest age that their site has for their sex, or wholly above the oldest. | A gap in the middle of a site's ages can still be given people. |
 | A figure with no mark is exactly what the sites recorded for those ages. A figure is marked just when a broad row or a guessed age reaches across an end of its band. | The choice between `*` and `**` is only tested. |
 | Each need's amount or range is exactly what its rates and the published figures give, rounded up. It's "counted" just when no broad row or guessed age reaches across a line between bands whose rates differ. Nobody has two rates for one need. | Which sexes and ages a row of needs applies to is only tested. |

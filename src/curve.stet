@@ -5,6 +5,9 @@ import ./tallies { Row }
 
 const full_weight = 1_000_000
 
+// A smaller row may be a few strays from outside the ages that the site takes.
+const min_people_for_slope = 5
+
 // Returns a weight for each year of `row`, judging by the other `rows` of its tally.
 pub fn year_weights(row: Row, rows: [Row]) -> List<Size> {
   if row.people == 0 or row.ages.is_single_year() {
@@ -32,12 +35,12 @@ fn middle(row: Row) -> Point {
 }
 
 // Straight lines from the row's middle to those of the rows next to it. A side with no such row is
-// level, and so is one whose row has nobody, since the site could as well have left that out.
+// level, and so is one whose row has too few people to go by.
 fn sloping_weights(row: Row, rows: [Row]) -> List<Size> {
   own = middle(row)
-  peopled = rows.filter(other => other.people > 0)
-  younger = peopled.first_where(other => other.ages.last + 1 == row.ages.first).map(r => middle(r))
-  older = peopled.first_where(other => other.ages.first == row.ages.last + 1).map(r => middle(r))
+  sizable = rows.filter(other => other.people >= min_people_for_slope)
+  younger = sizable.first_where(other => other.ages.last + 1 == row.ages.first).map(r => middle(r))
+  older = sizable.first_where(other => other.ages.first == row.ages.last + 1).map(r => middle(r))
   heights = List.filled_by(row.ages.width(), year => {
     age = F64(row.ages.first + year) + 0.5
     neighbor = if age < own.age { younger } else { older }

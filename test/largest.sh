@@ -38,3 +38,8 @@ test "$(grep -c '>1,000,000,000,000,000<' needs.svg)" = 1000
 printf 'site,sex,age,count\nA,f,0-88,9999999998\nA,f,89,1\nA,m,0+,1\n' > lopsided.csv
 "$PROGRAM" lopsided.csv --bands "$every_age" --threshold 1 > lopsided.svg
 grep -qF '>Female 9,999,999,999<' lopsided.svg
+
+# It takes five to make it slope.
+printf 'site,sex,age,count\nA,f,0-88,9999999994\nA,f,89,5\nA,m,0+,1\n' > steep.csv
+"$PROGRAM" steep.csv --bands "$every_age" --threshold 1 > steep.svg
+grep -qF '>Female 9,999,999,999<' steep.svg
