@@ -7,32 +7,27 @@ There are none.
 ## Rules that must always hold
 
 1. Nobody is lost, invented or split: each site's total for each sex survives, in whole people.
-2. No published count is below the privacy threshold, and nor is either count behind a published
-   heaping index.
-3. A chart is withheld only when no merging could make it safe.
-4. A bar's area shows its people, so merging never makes a bar longer than the longest of its parts.
-5. A figure that isn't marked as estimated is exactly what the sites recorded for those ages.
-6. Nobody is moved to an age that their row rules out, except by two years from a guessed round age.
-7. Nobody is counted twice because a site's rows overlap.
-8. Each age is in exactly one published band, and a bar's label, figure and axis are its own.
-9. The output shows nothing of the counts inside a merged band. They can still affect the bands'
-   ends, the marks, the needs' bases, the heaping table and the estimates in other bands: see the first
-   of the other rules.
-10. Saving replaces only an empty file or one that begins as an earlier result does, and never a file
-    of tallies or of needs.
-11. Smoothing never puts anyone below the youngest or above the oldest age that their site has for
-    their sex.
-12. A row under one of the names for a sum that README.md lists is never counted.
-13. Direction marks in the names of sites or needs never change the result.
-14. Anyone can work out every amount from the needs and the published figures alone, so no need
-    reveals a smaller count.
-15. A counted need, worked out person by person from the recorded ages and then rounded up, equals
+2. Every row is counted, or the input is refused, so a stray quote never hides a row.
+3. Nobody is counted twice because a site's rows overlap, and a row under one of the names for a sum that
+   README.md lists is never counted.
+4. Direction marks in the names of sites or needs never change the result.
+5. Nobody is moved to an age that their row rules out, except by two years from a guessed round age. Even
+   then, they stay between the youngest and the oldest age that their site has for their sex.
+6. A row of fewer than five people never changes how another broad row is divided.
+7. A figure that isn't marked as estimated is exactly what the sites recorded for those ages.
+8. With or without needs, no published count is below the privacy threshold, and nor is either count
+   behind a published heaping index. A chart is withheld only when no merging could make it safe, and
+   then no figures are printed or saved.
+9. The output shows nothing of the counts inside a merged band, and anyone can work out every amount from
+   the needs and the published figures alone. Those counts can still affect the bands' ends, the marks,
+   the needs' bases, the heaping table and the estimates in other bands.
+10. A counted need, worked out person by person from the recorded ages and then rounded up, equals
     its amount or lies within its range.
-16. Needs never get a chart withheld, or put a published count below the threshold.
-17. The CSV has exactly the bands, figures and marks of the chart made with the same options.
-18. A withheld chart prints and saves no figures.
-19. A stray quote never hides a row: every row is counted, or the input is refused.
-20. A row of fewer than five people never changes how another broad row is divided.
+11. Each age is in exactly one published band, and a bar's label, figure and axis are its own.
+12. A bar's area shows its people, so merging never makes a bar longer than the longest of its parts.
+13. The CSV has exactly the bands, figures and marks of the chart made with the same options.
+14. Saving replaces only an empty file or one that begins as an earlier result does, and never a file
+    of tallies or of needs.
 
 ## Other rules
 
