@@ -5,22 +5,28 @@ import server/scenarios {
   start_command, write_file,
 }
 
-const north = """
-  site,sex,age,count
-  North,f,0,4
-  North,f,7,3
-  North,f,30,9
-  North,m,2,6
-  North,m,11,5
-  North,m,71,1
-  """
+// A file of tallies. Each line of `camp` is a site's name, a colon, and some of the site's rows,
+// which are written as "sex,age,count" with spaces between them.
+fn tallies_of(camp: Str) -> Text {
+  var file = "site,sex,age,count\n"
+  for line in camp.lines() {
+    (site, some(rows)) = line.cut(':') else panic("each line starts with its site")
+    for row in rows.words() { file.add("{site},{row}\n") }
+  }
 
-const south = """
-  site,sex,age,count
-  South,f,0-4,1200
-  South,f,5-17,6
-  South,m,18+,7
-  """
+  file
+}
+
+// Every test starts with these two files. Their last rows have no line end.
+const north: Text = tallies_of("North: f,0,4 f,7,3 f,30,9 m,2,6 m,11,5 m,71,1").trim_end()
+const south: Text = tallies_of("South: f,0-4,1200 f,5-17,6 m,18+,7").trim_end()
+
+const needs_header = "need,sex,age,amount,per\n"
+
+// What --csv gives for these bands.
+fn csv_of(lines: [Text]) -> Text {
+  "first_age,last_age,female,male,female_basis,male_basis\n{lines.join("\n")}\n"
+}
 
 // A result that may be replaced, under either name.
 const last_month = csv_of(["0,,7,8,counted,counted"])
@@ -32,6 +38,8 @@ fn with_tool(scene: fn()) {
 fn refusal(exit_code: u8, message: Str) -> CommandResult {
   CommandResult { exit_code, stderr: "pyramid: {message}\n" }
 }
+
+fn file_count() -> Size { main_host().edit_disk(disk => disk.files.size) }
 
 test "sites are added up in common bands" with scenarios {
   with_tool(() => {
@@ -67,10 +75,8 @@ test "estimated figures are marked" with scenarios {
 
 test "heaping is reported for each site and sex" with scenarios {
   with_tool(() => {
-    ran = run_command(
-      "--text",
-      input: "site,sex,age,count\nA,f,28,5\nA,f,30,40\nA,f,32,5\nA,m,28,12\nA,m,30,6\nA,m,32,12",
-    )
+    camp = tallies_of("A: f,28,5 f,30,40 f,32,5 m,28,12 m,30,6 m,32,12")
+    ran = run_command("--text", input: camp)
     expect ran.stdout.contains("400 very rough, smoothed")
       and ran.stdout.contains("100 highly accurate\n")
   })
@@ -79,10 +85,8 @@ test "heaping is reported for each site and sex" with scenarios {
 test "a heaping index doesn't give away a count that's below the threshold" with scenarios {
   with_tool(() => {
     // Of 30 people, an index of 17 would say that one gave a round age, and 483 that one didn't.
-    ran = run_command(
-      "--text",
-      input: "site,sex,age,count\nA,f,0,9\nA,f,30,1\nA,f,32,29\nA,m,0,9\nA,m,30,29\nA,m,32,1",
-    )
+    camp = tallies_of("A: f,0,9 f,30,1 f,32,29 m,0,9 m,30,29 m,32,1")
+    ran = run_command("--text", input: camp)
     expect ran.stdout.lines().last()
       == "A                withheld for privacy  withheld for privacy, smoothed"
   })
@@ -119,10 +123,10 @@ test "a withheld chart or a refused input leaves the saved file as it was" with 
 test "unless asked otherwise, the threshold is 5 and the bands are every five years to 80+"
     with scenarios {
   with_tool(() => {
-    expect run_command("", input: "site,sex,age,count\nA,f,1,5\nA,m,1,5").exit_code == 0
-    expect run_command("", input: "site,sex,age,count\nA,f,1,5\nA,m,1,4").exit_code == 3
+    expect run_command("", input: tallies_of("A: f,1,5 m,1,5")).exit_code == 0
+    expect run_command("", input: tallies_of("A: f,1,5 m,1,4")).exit_code == 3
 
-    table = run_command("--text", input: "site,sex,age,count\nA,f,0+,9000\nA,m,0+,9000").stdout
+    table = run_command("--text", input: tallies_of("A: f,0+,9000 m,0+,9000")).stdout
     expect table.lines()[1..19].map(line => line.cut(' ').0).join(" ")
       == "0–4 5–9 10–14 15–19 20–24 25–29 30–34 35–39 40–44 45–49 50–54 55–59 60–64 65–69 70–74 75–79 80+ All"
   })
@@ -138,7 +142,7 @@ test "the chart has the title that was asked for" with scenarios {
 test "bad input is named, and exits with 1" with scenarios {
   with_tool(() => {
     expect run_command("west") == refusal(1, "west: no such file or folder")
-    expect run_command("", input: "site,sex,age,count\nA,x,1,1")
+    expect run_command("", input: tallies_of("A: x,1,1"))
       == refusal(1, "standard input: line 2: the sex has to be female, male, f or m")
     write_file("latin", [u8(0xe9)])
     expect run_command("north latin") == refusal(1, "latin: this isn't UTF-8 text")
@@ -184,18 +188,14 @@ test "damaged input is read or refused" (position: u16, new_byte: u8?) with scen
   })
 }
 
-// Tallies rows that are written as "site,sex,age,count".
-fn tabulate(bands: Str, rows: [Text]) -> CommandResult {
-  run_command("--text --bands {bands}", input: "site,sex,age,count\n{rows.join("\n")}\n")
-}
-
-fn single_year_lines(site: Str, sex: Str, youngest: Int, counts: [Int]) -> List<Text> {
-  List.filled_by(counts.size, at => "{site},{sex},{youngest + at},{counts[at]}")
+// Rows for `tallies_of`, one for each age from `youngest` up.
+fn year_by_year(sex: Str, youngest: Int, counts: [Int]) -> Text {
+  List.filled_by(counts.size, at => "{sex},{youngest + at},{counts[at]}").join(" ")
 }
 
 test "a youth center isn't called rough, or given people outside its ages" with scenarios {
   with_tool(() => {
-    rows = ["f", "m"].flat_map(sex => single_year_lines("Youth", sex, 15, [40; 11]))
+    camp = tallies_of("Youth: {year_by_year("f", 15, [40; 11])} {year_by_year("m", 15, [40; 11])}")
     expected = """
       Age   Female  Male
       0–17     120   120
@@ -208,17 +208,19 @@ test "a youth center isn't called rough, or given people outside its ages" with 
       Youth            not measured  not measured
 
       """
-    expect tabulate("0,15,18,26", rows) == CommandResult { stdout: expected }
+    expect run_command("--text --bands 0,15,18,26", input: camp)
+      == CommandResult { stdout: expected }
   })
 }
 
 test "a desk for the elderly loses nobody to a younger band" with scenarios {
   with_tool(() => {
-    rows = ["f", "m"].flat_map(sex => {
-      single_year_lines("Elders", sex, 60, [50; 5])
-        + ["Elders,{sex},65+,300", "Gate,{sex},0-17,500", "Gate,{sex},18-59,400"]
-    })
-
+    camp = tallies_of("""
+      Elders: {year_by_year("f", 60, [50; 5])} f,65+,300
+      Gate: f,0-17,500 f,18-59,400
+      Elders: {year_by_year("m", 60, [50; 5])} m,65+,300
+      Gate: m,0-17,500 m,18-59,400
+      """)
     expected = """
       Age    Female   Male
       0–17      500    500
@@ -233,16 +235,18 @@ test "a desk for the elderly loses nobody to a younger band" with scenarios {
       Gate             not measured  not measured
 
       """
-    expect tabulate("0,18,60", rows) == CommandResult { stdout: expected }
+    expect run_command("--text --bands 0,18,60", input: camp) == CommandResult { stdout: expected }
   })
 }
 
 test "heaps inside a site's ages are smoothed, and rows of nobody don't widen those ages"
     with scenarios {
   with_tool(() => {
-    rows = ["Desk,f,0-23,0"]
-      + single_year_lines("Desk", "f", 25, [70, 20, 20, 20, 20, 70, 20, 20, 20, 20, 70, 20, 20])
-      + single_year_lines("Desk", "m", 25, [70, 20, 20, 20, 20, 70, 20, 20, 20, 20, 70, 20, 0])
+    camp = tallies_of("""
+      Desk: f,0-23,0
+      Desk: {year_by_year("f", 25, [70, 20, 20, 20, 20, 70, 20, 20, 20, 20, 70, 20, 20])}
+      Desk: {year_by_year("m", 25, [70, 20, 20, 20, 20, 70, 20, 20, 20, 20, 70, 20, 0])}
+      """)
     expected = """
       Age    Female  Male
       0–29     *170  *170
@@ -256,16 +260,18 @@ test "heaps inside a site's ages are smoothed, and rows of nobody don't widen th
       Desk             233 very rough, smoothed  233 very rough, smoothed
 
       """
-    expect tabulate("0,30,35", rows) == CommandResult { stdout: expected }
+    expect run_command("--text --bands 0,30,35", input: camp) == CommandResult { stdout: expected }
   })
 }
 
 test "a site's ages are its own for each sex, and run across any gap" with scenarios {
   with_tool(() => {
-    adults = ["f", "m"].flat_map(sex => {
-      single_year_lines("Desk", sex, 25, [70, 25, 15]) + ["Desk,{sex},28+,100"]
-    })
-
+    camp = tallies_of("""
+      Desk: f,25,70 f,26,25 f,27,15 f,28+,100
+      Desk: m,25,70 m,26,25 m,27,15 m,28+,100
+      Desk: f,0-17,200
+      Gate: m,0-17,200
+      """)
     expected = """
       Age   Female  Male
       0–24    *224   200
@@ -279,16 +285,14 @@ test "a site's ages are its own for each sex, and run across any gap" with scena
       Gate             not measured              not measured
 
       """
-    expect tabulate("0,25", adults + ["Desk,f,0-17,200", "Gate,m,0-17,200"])
-      == CommandResult { stdout: expected }
+    expect run_command("--text --bands 0,25", input: camp) == CommandResult { stdout: expected }
   })
 }
 
 test "a summary sheet is refused, and doesn't double the camp" with scenarios {
   with_tool(() => {
-    header = "site,sex,age,count\n"
-    write_file("sites.csv", header + "North,f,0+,50\nNorth,m,0+,50\nSouth,f,0+,20\nSouth,m,0+,20\n")
-    write_file("summary.csv", header + "Grand  TOTAL,f,0+,70\nGrand  TOTAL,m,0+,70\n")
+    write_file("sites.csv", tallies_of("North: f,0+,50 m,0+,50\nSouth: f,0+,20 m,0+,20"))
+    write_file("summary.csv", tallies_of("Grand  TOTAL: f,0+,70 m,0+,70"))
     refused = refusal(
       1,
       "summary.csv: line 2: the site's name looks like a sum: remove those rows or rename the site",
@@ -301,7 +305,10 @@ test "a summary sheet is refused, and doesn't double the camp" with scenarios {
 
 test "a site whose name only starts like a sum is counted" with scenarios {
   with_tool(() => {
-    rows = ["f", "m"].flat_map(sex => ["Total Care,{sex},0+,50", "Allen Gate,{sex},0+,20"])
+    camp = tallies_of("""
+      Total Care: f,0+,50 m,0+,50
+      Allen Gate: f,0+,20 m,0+,20
+      """)
     expected = """
       Age  Female  Male
       0+       70    70
@@ -314,7 +321,7 @@ test "a site whose name only starts like a sum is counted" with scenarios {
       Total Care       not measured  not measured
 
       """
-    expect tabulate("0", rows) == CommandResult { stdout: expected }
+    expect run_command("--text --bands 0", input: camp) == CommandResult { stdout: expected }
   })
 }
 
@@ -322,7 +329,10 @@ const zaatari = "مخيم الزعتري"
 
 test "an Arabic name with direction marks is published without them" with scenarios {
   with_tool(() => {
-    rows: List<Text> = ["\u{202b}{zaatari}\u{202c},f,0+,50", "{zaatari}\u{200f},m,0+,40"]
+    camp = tallies_of("""
+      \u{202b}{zaatari}\u{202c}: f,0+,50
+      {zaatari}\u{200f}: m,0+,40
+      """)
     expected = """
       Age  Female  Male
       0+       50    40
@@ -334,46 +344,37 @@ test "an Arabic name with direction marks is published without them" with scenar
       {zaatari}     not measured  not measured
 
       """
-    expect tabulate("0", rows) == CommandResult { stdout: expected }
-    expect run_command("", input: "site,sex,age,count\n{rows.join("\n")}").stdout
-      .contains(">{zaatari}<")
+    expect run_command("--text --bands 0", input: camp) == CommandResult { stdout: expected }
+    expect run_command("", input: camp).stdout.contains(">{zaatari}<")
   })
 }
 
 test "direction marks don't hide that a row was sent twice" with scenarios {
   with_tool(() => {
-    rows: List<Text> = [
-      "{zaatari},f,0+,50",
-      "{zaatari},m,0+,40",
-      "\u{200e}{zaatari}\u{61c},f,0+,50",
-    ]
-    expect tabulate("0", rows) == refusal(
+    camp = tallies_of("""
+      {zaatari}: f,0+,50 m,0+,40
+      \u{200e}{zaatari}\u{61c}: f,0+,50
+      """)
+    expect run_command("--text --bands 0", input: camp) == refusal(
       1,
       "standard input: line 4: age 0+ overlaps age 0+, which this site already has for this sex",
     )
   })
 }
 
-const needs_header = "need,sex,age,amount,per\n"
-
-// A file of tallies from the site North, whose rows are written as "sex,age,count".
-fn tallies_of(camp: Str) -> Text {
-  "site,sex,age,count\n" + camp.words().map(row => "North,{row}\n").join("")
-}
-
-// Runs the tool with --text on the tallies of `camp`, and on these rows of needs.
+// Runs the tool with --text on these tallies and these rows of needs.
 fn plan(options: Str, camp: Str, needed: [Text]) -> CommandResult {
-  write_file("camp.csv", tallies_of(camp))
+  write_file("camp.csv", camp)
   write_file("needs.csv", "{needs_header}{needed.join("\n")}\n")
   run_command("camp.csv --needs needs.csv --text {options}".trim())
 }
 
 test "a need's ages are added to the bands, and kept when small bands are merged" with scenarios {
   with_tool(() => {
-    camp = """
-      f,0-4,30 f,5,3 f,6-9,20 f,10-11,9 f,12-14,12 f,15-19,15
-      m,0-4,28 m,5,6 m,6-9,22 m,10-11,4 m,12-14,13 m,15-19,16
-      """
+    camp = tallies_of("""
+      North: f,0-4,30 f,5,3 f,6-9,20 f,10-11,9 f,12-14,12 f,15-19,15
+      North: m,0-4,28 m,5,6 m,6-9,22 m,10-11,4 m,12-14,13 m,15-19,16
+      """)
     expected = """
       Age    Female  Male
       0–5        33    34
@@ -397,7 +398,7 @@ test "a need's ages are added to the bands, and kept when small bands are merged
 
 test "a bad row of needs is named, and exits with 1" with scenarios {
   with_tool(() => {
-    camp = "f,0+,50 m,0+,50"
+    camp = tallies_of("North: f,0+,50 m,0+,50")
     expect plan("", camp, ["School places,all,6-11,1,1", "school places,f,11-17,1,1"]) == refusal(
       1,
       "needs.csv: line 3: age 11–17 overlaps age 6–11, which this need already has for the same sex",
@@ -435,17 +436,17 @@ test "--out doesn't replace needs, whether or not they're an input" with scenari
 
 test "a withheld chart gives no needs" with scenarios {
   with_tool(() => {
-    expect plan("", "f,0+,50 m,0+,4", ["Water,f,0+,15,1"])
+    expect plan("", tallies_of("North: f,0+,50 m,0+,4"), ["Water,f,0+,15,1"])
       == refusal(3, "the chart is withheld: even with all ages merged, a count is below 5")
   })
 }
 
 test "needs are worked out from the published bands" with scenarios {
   with_tool(() => {
-    camp = """
-      f,0-4,410 f,5,70 f,6-11,400 f,12-17,300 f,18-59,1100 f,60+,70
-      m,0-4,390 m,5,80 m,6-11,401 m,12-17,320 m,18-59,900 m,60+,59
-      """
+    camp = tallies_of("""
+      North: f,0-4,410 f,5,70 f,6-11,400 f,12-17,300 f,18-59,1100 f,60+,70
+      North: m,0-4,390 m,5,80 m,6-11,401 m,12-17,320 m,18-59,900 m,60+,59
+      """)
     needed: List<Text> = [
       "Classrooms,all,6-11,1,40",
       "Grain kg,all,0-4,0.3,1",
@@ -480,10 +481,10 @@ test "needs are worked out from the published bands" with scenarios {
 test "a need is estimated only where a broad row reaches across a change in its rate"
     with scenarios {
   with_tool(() => {
-    camp = """
-      f,0-5,60 f,6-11,50 f,12-19,70 f,20+,650
-      m,0-19,200 m,20+,700
-      """
+    camp = tallies_of("""
+      North: f,0-5,60 f,6-11,50 f,12-19,70 f,20+,650
+      North: m,0-19,200 m,20+,700
+      """)
     needed: List<Text> = [
       "Water liters,all,0-5,15,1",
       "Water liters,all,6+,15,1",
@@ -517,10 +518,10 @@ test "a need is estimated only where a broad row reaches across a change in its 
 
 test "a need is a range if ages with different rates were merged" with scenarios {
   with_tool(() => {
-    camp = """
-      f,0-5,40 f,6-11,30 f,12-17,20 f,18-59,90 f,60+,8
-      m,0-5,42 m,6-11,33 m,12-17,4 m,18-59,80 m,60+,7
-      """
+    camp = tallies_of("""
+      North: f,0-5,40 f,6-11,30 f,12-17,20 f,18-59,90 f,60+,8
+      North: m,0-5,42 m,6-11,33 m,12-17,4 m,18-59,80 m,60+,7
+      """)
     needed: List<Text> = [
       "Primary places,all,6-11,1,1",
       "Secondary places,all,12-17,1,1",
@@ -558,10 +559,10 @@ test "a need is a range if ages with different rates were merged" with scenarios
 
 test "a need is estimated where guessed ages reach across a change in its rate" with scenarios {
   with_tool(() => {
-    camp = """
-      f,0-57,900 f,58,10 f,59,10 f,60,60 f,61,10 f,62,10 f,63+,40
-      m,0-57,800 m,58,10 m,59,10 m,60,10 m,61,10 m,62,10 m,63+,30
-      """
+    camp = tallies_of("""
+      North: f,0-57,900 f,58,10 f,59,10 f,60,60 f,61,10 f,62,10 f,63+,40
+      North: m,0-57,800 m,58,10 m,59,10 m,60,10 m,61,10 m,62,10 m,63+,30
+      """)
     needed: List<Text> = [
       "Blankets,all,60+,2,1",
       "Men's canes,m,60+,1,10",
@@ -591,10 +592,10 @@ test "a need is estimated where guessed ages reach across a change in its rate" 
 
 test "the largest and smallest amounts are exact" with scenarios {
   with_tool(() => {
-    camp = """
-      f,0+,9999999994
-      m,0+,5
-      """
+    camp = tallies_of("""
+      North: f,0+,9999999994
+      North: m,0+,5
+      """)
     needed: List<Text> = [
       "Most,all,0+,99999.999,1", "Least,all,0+,0.001,1000000", "Nothing,m,0+,0,1",
     ]
@@ -618,14 +619,10 @@ test "the largest and smallest amounts are exact" with scenarios {
   })
 }
 
-fn csv_of(lines: [Text]) -> Text {
-  "first_age,last_age,female,male,female_basis,male_basis\n{lines.join("\n")}\n"
-}
-
-const large_camp = """
-  f,0,260 f,1-4,1040 f,5-17,3200 f,18-59,14300 f,60+,410
-  m,0,270 m,1-4,1010 m,5-17,3150 m,18-59,12100 m,60+,380
-  """
+const large_camp = tallies_of("""
+  North: f,0,260 f,1-4,1040 f,5-17,3200 f,18-59,14300 f,60+,410
+  North: m,0,270 m,1-4,1010 m,5-17,3150 m,18-59,12100 m,60+,380
+  """)
 
 const large_camp_figures = csv_of([
   "0,0,260,270,counted,counted",
@@ -638,15 +635,17 @@ const large_camp_figures = csv_of([
 test "--csv prints each band's ages in two columns, and its figures in plain digits"
     with scenarios {
   with_tool(() => {
-    expect run_command("--csv --bands 0,1,5,18,60", input: tallies_of(large_camp))
+    expect run_command("--csv --bands 0,1,5,18,60", input: large_camp)
       == CommandResult { stdout: large_camp_figures }
   })
 }
 
 test "--csv gives the marks in words, and no title" with scenarios {
   with_tool(() => {
-    camp = tallies_of("f,0-4,40 f,5-9,30 f,10+,90 m,0-4,44 m,5-9,31 m,10+,80")
-      + "River,f,0-9,70\nRiver,m,0-9,20\n"
+    camp = tallies_of("""
+      North: f,0-4,40 f,5-9,30 f,10+,90 m,0-4,44 m,5-9,31 m,10+,80
+      River: f,0-9,70 m,0-9,20
+      """)
     expected = csv_of([
       "0,4,75,54,partly estimated,partly estimated",
       "5,9,65,41,mostly estimated,partly estimated",
@@ -660,26 +659,25 @@ test "--csv gives the marks in words, and no title" with scenarios {
 test "--csv takes the place of --text, and its bands are merged up to the threshold"
     with scenarios {
   with_tool(() => {
-    camp = """
-      f,0-4,12 f,5-9,9 f,10-14,6 f,15-19,11 f,20-24,3
-      m,0-4,14 m,5-9,20 m,10-14,8 m,15-19,10 m,20-24,2
-      """
+    camp = tallies_of("""
+      North: f,0-4,12 f,5-9,9 f,10-14,6 f,15-19,11 f,20-24,3
+      North: m,0-4,14 m,5-9,20 m,10-14,8 m,15-19,10 m,20-24,2
+      """)
     expected = csv_of([
       "0,4,12,14,counted,counted",
       "5,14,15,28,counted,counted",
       "15,,14,12,counted,counted",
     ])
-    expect run_command("--csv -k 10 --text", input: tallies_of(camp))
-      == CommandResult { stdout: expected }
+    expect run_command("--csv -k 10 --text", input: camp) == CommandResult { stdout: expected }
   })
 }
 
 test "needs cut the CSV's bands, and aren't listed in it" with scenarios {
   with_tool(() => {
-    camp = """
-      f,0-5,60 f,6-11,50 f,12-17,40 f,18+,150
-      m,0-5,66 m,6-11,45 m,12-17,42 m,18+,120
-      """
+    camp = tallies_of("""
+      North: f,0-5,60 f,6-11,50 f,12-17,40 f,18+,150
+      North: m,0-5,66 m,6-11,45 m,12-17,42 m,18+,120
+      """)
     write_file("needs.csv", "{needs_header}Classrooms,all,6-11,1,40\n")
     expected = csv_of([
       "0,5,60,66,counted,counted",
@@ -687,7 +685,7 @@ test "needs cut the CSV's bands, and aren't listed in it" with scenarios {
       "12,17,40,42,counted,counted",
       "18,,150,120,counted,counted",
     ])
-    expect run_command("--csv --bands 0,18 --needs needs.csv", input: tallies_of(camp))
+    expect run_command("--csv --bands 0,18 --needs needs.csv", input: camp)
       == CommandResult { stdout: expected }
   })
 }
@@ -696,18 +694,18 @@ test "a withheld chart prints and saves no figures" with scenarios {
   with_tool(() => {
     write_file("old.csv", last_month)
     out = each("", " -o new.svg", " -o new.csv", " -o old.svg", " -o old.csv")
-    expect run_command("--csv{out}", input: tallies_of("f,0-17,40 f,18+,60 m,0-17,2 m,18+,2"))
-      == refusal(3, "the chart is withheld: even with all ages merged, a count is below 5")
+    expect run_command(
+      "--csv{out}",
+      input: tallies_of("North: f,0-17,40 f,18+,60 m,0-17,2 m,18+,2"),
+    ) == refusal(3, "the chart is withheld: even with all ages merged, a count is below 5")
     for name in ["new.svg", "new.csv", "old.svg"] { expect read_file(name) is none }
     expect read_file("old.csv") == last_month
   })
 }
 
 fn run_on_large_camp(options: Str) -> CommandResult {
-  run_command("--bands 0,1,5,18,60 {options}", input: tallies_of(large_camp))
+  run_command("--bands 0,1,5,18,60 {options}", input: large_camp)
 }
-
-fn file_count() -> Size { main_host().edit_disk(disk => disk.files.size) }
 
 test "with --out, --csv saves the chart or the table, and the figures beside it" with scenarios {
   with_tool(() => {
@@ -982,8 +980,11 @@ test "rows that are repeated under another spelling of their site are refused" w
       ("Cox's Bazar", "Cox’s Bazar"),
       ("دوميز", "دومیز"),
     )
-    rows = [one, other].flat_map(name => ["{name},f,0+,100", "{name},m,0+,100"])
-    expect tabulate("0", rows) == refusal(
+    camp = tallies_of("""
+      {one}: f,0+,100 m,0+,100
+      {other}: f,0+,100 m,0+,100
+      """)
+    expect run_command("--text --bands 0", input: camp) == refusal(
       1,
       "standard input: line 4: age 0+ overlaps age 0+, which this site already has for this sex",
     )
@@ -1001,7 +1002,8 @@ test "a site is shown as it was first spelled, and other look-alikes stay apart"
       ("Reo", "Reo"),
       ("Réo", "Réo"),
     ]
-    rows = spellings.flat_map(((first, second)) => ["{first},f,0+,10", "{second},m,0+,20"])
+    lines = spellings.flat_map(((first, second)) => ["{first}: f,0+,10", "{second}: m,0+,20"])
+    camp = tallies_of(lines.join("\n"))
     expected = """
       Age  Female  Male
       0+       70   140
@@ -1019,7 +1021,7 @@ test "a site is shown as it was first spelled, and other look-alikes stay apart"
       كركوك دوميز      not measured  not measured
 
       """
-    expect tabulate("0", rows) == CommandResult { stdout: expected }
+    expect run_command("--text --bands 0", input: camp) == CommandResult { stdout: expected }
   })
 }
 
@@ -1081,7 +1083,7 @@ test "a file or a title that's named like an option doesn't repeat it" with scen
 
 test "four people set no slope and five do, whatever the threshold" with scenarios {
   with_tool(() => {
-    camp = tallies_of("f,17,4 f,18-59,4200 f,60,1 m,17,5 m,18-59,4200")
+    camp = tallies_of("North: f,17,4 f,18-59,4200 f,60,1 m,17,5 m,18-59,4200")
     expected = csv_of([
       "0,24,704,212,mostly estimated,mostly estimated",
       "25,49,2500,2691,mostly estimated,mostly estimated",
