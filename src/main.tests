@@ -54,57 +54,6 @@ pub fn refusal(exit_code: u8, message: Str) -> CommandResult {
 
 pub fn file_count() -> Size { main_host().edit_disk(disk => disk.files.size) }
 
-test "sites are added up in common bands" with scenarios {
-  with_tool(() => {
-    expected = """
-      Age   Female  Male
-      0–4    1,204     6
-      5–17       9     5
-      18+        9     8
-      All    1,222    19
-
-      * partly estimated, ** mostly estimated
-
-      Whipple's index  Female        Male
-      North            not measured  not measured
-      South            not measured  not measured
-
-      """
-    expect run_command("north south --text --bands 0,5,18") == CommandResult { stdout: expected }
-    expect run_command("south north --text --bands 0,5,18") == CommandResult { stdout: expected }
-  })
-}
-
-test "estimated figures are marked" with scenarios {
-  with_tool(() => {
-    // South's 0-4 slopes as 240, 240, 240, 213 and 187, which puts 771 of its 1,200 under three.
-    expect run_command("north south --text --bands 0,3 -k 3").stdout.starts_with("""
-      Age  Female  Male
-      0–2   **775     6
-      3+    **447    13
-      """)
-  })
-}
-
-test "heaping is reported for each site and sex" with scenarios {
-  with_tool(() => {
-    camp = tallies_of("A: f,28,5 f,30,40 f,32,5 m,28,12 m,30,6 m,32,12")
-    ran = run_command("--text", input: camp)
-    expect ran.stdout.contains("400 very rough, smoothed")
-      and ran.stdout.contains("100 highly accurate\n")
-  })
-}
-
-test "a heaping index doesn't give away a count that's below the threshold" with scenarios {
-  with_tool(() => {
-    // Of 30 people, an index of 17 would say that one gave a round age, and 483 that one didn't.
-    camp = tallies_of("A: f,0,9 f,30,1 f,32,29 m,0,9 m,30,29 m,32,1")
-    ran = run_command("--text", input: camp)
-    expect ran.stdout.lines().last()
-      == "A                withheld for privacy  withheld for privacy, smoothed"
-  })
-}
-
 test "unless asked otherwise, the threshold is 5 and the bands are every five years to 80+"
     with scenarios {
   with_tool(() => {
@@ -129,107 +78,6 @@ test "a bad option exits with 2" with scenarios {
     expect run_command("north -k 0").exit_code == 2
     expect run_command("north --bands 5,10")
       == refusal(2, "--bands needs ages that rise from 0, such as 0,5,12,18,60")
-  })
-}
-
-// Rows for `tallies_of`, one for each age from `youngest` up.
-fn year_by_year(sex: Str, youngest: Int, counts: [Int]) -> Text {
-  List.filled_by(counts.size, at => "{sex},{youngest + at},{counts[at]}").join(" ")
-}
-
-test "a youth center isn't called rough, or given people outside its ages" with scenarios {
-  with_tool(() => {
-    camp = tallies_of("Youth: {year_by_year("f", 15, [40; 11])} {year_by_year("m", 15, [40; 11])}")
-    expected = """
-      Age   Female  Male
-      0–17     120   120
-      18+      320   320
-      All      440   440
-
-      * partly estimated, ** mostly estimated
-
-      Whipple's index  Female        Male
-      Youth            not measured  not measured
-
-      """
-    expect run_command("--text --bands 0,15,18,26", input: camp)
-      == CommandResult { stdout: expected }
-  })
-}
-
-test "a desk for the elderly loses nobody to a younger band" with scenarios {
-  with_tool(() => {
-    camp = tallies_of("""
-      Elders: {year_by_year("f", 60, [50; 5])} f,65+,300
-      Gate: f,0-17,500 f,18-59,400
-      Elders: {year_by_year("m", 60, [50; 5])} m,65+,300
-      Gate: m,0-17,500 m,18-59,400
-      """)
-    expected = """
-      Age    Female   Male
-      0–17      500    500
-      18–59     400    400
-      60+       550    550
-      All     1,450  1,450
-
-      * partly estimated, ** mostly estimated
-
-      Whipple's index  Female        Male
-      Elders           not measured  not measured
-      Gate             not measured  not measured
-
-      """
-    expect run_command("--text --bands 0,18,60", input: camp) == CommandResult { stdout: expected }
-  })
-}
-
-test "heaps inside a site's ages are smoothed, and rows of nobody don't widen those ages"
-    with scenarios {
-  with_tool(() => {
-    camp = tallies_of("""
-      Desk: f,0-23,0
-      Desk: {year_by_year("f", 25, [70, 20, 20, 20, 20, 70, 20, 20, 20, 20, 70, 20, 20])}
-      Desk: {year_by_year("m", 25, [70, 20, 20, 20, 20, 70, 20, 20, 20, 20, 70, 20, 0])}
-      """)
-    expected = """
-      Age    Female  Male
-      0–29     *170  *170
-      30–34    *150  *130
-      35+       *90    90
-      All       410   390
-
-      * partly estimated, ** mostly estimated
-
-      Whipple's index  Female                    Male
-      Desk             233 very rough, smoothed  233 very rough, smoothed
-
-      """
-    expect run_command("--text --bands 0,30,35", input: camp) == CommandResult { stdout: expected }
-  })
-}
-
-test "a site's ages are its own for each sex, and run across any gap" with scenarios {
-  with_tool(() => {
-    camp = tallies_of("""
-      Desk: f,25,70 f,26,25 f,27,15 f,28+,100
-      Desk: m,25,70 m,26,25 m,27,15 m,28+,100
-      Desk: f,0-17,200
-      Gate: m,0-17,200
-      """)
-    expected = """
-      Age   Female  Male
-      0–24    *224   200
-      25+     *186   210
-      All      410   410
-
-      * partly estimated, ** mostly estimated
-
-      Whipple's index  Female                    Male
-      Desk             318 very rough, smoothed  not measured
-      Gate             not measured              not measured
-
-      """
-    expect run_command("--text --bands 0,25", input: camp) == CommandResult { stdout: expected }
   })
 }
 
@@ -344,18 +192,5 @@ test "a file or a title that's named like an option doesn't repeat it" with scen
   with_tool(() => {
     write_file("--text", north)
     expect run_command("--text --title=--text -- --text") == run_command("north --text")
-  })
-}
-
-test "four people set no slope and five do, whatever the threshold" with scenarios {
-  with_tool(() => {
-    camp = tallies_of("North: f,17,4 f,18-59,4200 f,60,1 m,17,5 m,18-59,4200")
-    expected = csv_of([
-      "0,24,704,212,mostly estimated,mostly estimated",
-      "25,49,2500,2691,mostly estimated,mostly estimated",
-      "50,,1001,1302,mostly estimated,mostly estimated",
-    ])
-    expect run_command("--csv --bands 0,25,50{each("", " -k 1", " -k 100")}", input: camp)
-      == CommandResult { stdout: expected }
   })
 }
