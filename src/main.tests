@@ -1,4 +1,5 @@
-// These tests run the real main on a simulated machine.
+// These tests run the real main on a simulated machine. This file has the helpers that they share,
+// and then the tests of the options. Each other subject has a file in command/.
 import server/scenarios { CommandResult, main_host, read_file, run_command, write_file }
 
 // A file of tallies. Each line of `camp` is a site's name, a colon, and some of the site's rows,
@@ -27,7 +28,7 @@ pub fn csv_of(lines: [Text]) -> Text {
 // A result that may be replaced, under either name.
 pub const last_month = csv_of(["0,,7,8,counted,counted"])
 
-const large_camp = tallies_of("""
+pub const large_camp = tallies_of("""
   North: f,0,260 f,1-4,1040 f,5-17,3200 f,18-59,14300 f,60+,410
   North: m,0,270 m,1-4,1010 m,5-17,3150 m,18-59,12100 m,60+,380
   """)
@@ -78,64 +79,6 @@ test "a bad option exits with 2" with scenarios {
     expect run_command("north -k 0").exit_code == 2
     expect run_command("north --bands 5,10")
       == refusal(2, "--bands needs ages that rise from 0, such as 0,5,12,18,60")
-  })
-}
-
-test "--csv prints each band's ages in two columns, and its figures in plain digits"
-    with scenarios {
-  with_tool(() => {
-    expect run_command("--csv --bands 0,1,5,18,60", input: large_camp)
-      == CommandResult { stdout: large_camp_figures }
-  })
-}
-
-test "--csv gives the marks in words, and no title" with scenarios {
-  with_tool(() => {
-    camp = tallies_of("""
-      North: f,0-4,40 f,5-9,30 f,10+,90 m,0-4,44 m,5-9,31 m,10+,80
-      River: f,0-9,70 m,0-9,20
-      """)
-    expected = csv_of([
-      "0,4,75,54,partly estimated,partly estimated",
-      "5,9,65,41,mostly estimated,partly estimated",
-      "10,,90,80,counted,counted",
-    ])
-    expect run_command("--csv --bands 0,5,10 --title May", input: camp)
-      == CommandResult { stdout: expected }
-  })
-}
-
-test "--csv takes the place of --text, and its bands are merged up to the threshold"
-    with scenarios {
-  with_tool(() => {
-    camp = tallies_of("""
-      North: f,0-4,12 f,5-9,9 f,10-14,6 f,15-19,11 f,20-24,3
-      North: m,0-4,14 m,5-9,20 m,10-14,8 m,15-19,10 m,20-24,2
-      """)
-    expected = csv_of([
-      "0,4,12,14,counted,counted",
-      "5,14,15,28,counted,counted",
-      "15,,14,12,counted,counted",
-    ])
-    expect run_command("--csv -k 10 --text", input: camp) == CommandResult { stdout: expected }
-  })
-}
-
-test "needs cut the CSV's bands, and aren't listed in it" with scenarios {
-  with_tool(() => {
-    camp = tallies_of("""
-      North: f,0-5,60 f,6-11,50 f,12-17,40 f,18+,150
-      North: m,0-5,66 m,6-11,45 m,12-17,42 m,18+,120
-      """)
-    write_file("needs.csv", "{needs_header}Classrooms,all,6-11,1,40\n")
-    expected = csv_of([
-      "0,5,60,66,counted,counted",
-      "6,11,50,45,counted,counted",
-      "12,17,40,42,counted,counted",
-      "18,,150,120,counted,counted",
-    ])
-    expect run_command("--csv --bands 0,18 --needs needs.csv", input: camp)
-      == CommandResult { stdout: expected }
   })
 }
 
