@@ -39,6 +39,20 @@ test "estimated figures are marked" with scenarios {
   })
 }
 
+test "an open band thins out, and so does a wide one that reaches 89" with scenarios {
+  with_tool(() => {
+    camp = tallies_of("A: f,0-59,500 f,60+,900 m,0-59,400 m,60-99,450")
+    expected = csv_of([
+      "0,59,500,400,counted,counted",
+      "60,69,500,250,mostly estimated,mostly estimated",
+      "70,79,300,150,mostly estimated,mostly estimated",
+      "80,,100,50,mostly estimated,mostly estimated",
+    ])
+    expect run_command("--csv --bands 0,60,70,80", input: camp)
+      == CommandResult { stdout: expected }
+  })
+}
+
 test "four people set no slope and five do, whatever the threshold" with scenarios {
   with_tool(() => {
     camp = tallies_of("North: f,17,4 f,18-59,4200 f,60,1 m,17,5 m,18-59,4200")
@@ -68,6 +82,28 @@ test "a heaping index doesn't give away a count that's below the threshold" with
     ran = run_command("--text", input: camp)
     expect ran.stdout.lines().last()
       == "A                withheld for privacy  withheld for privacy, smoothed"
+  })
+}
+
+test "an index can be withheld, low, or rough without being smoothed" with scenarios {
+  with_tool(() => {
+    camp = tallies_of("""
+      A: f,28,1 f,30,29 f,32,1 m,28,15 m,30,1 m,32,15
+      B: f,28,45 f,30,10 f,32,45 m,28,36 m,30,27 m,32,37
+      """)
+    expected = """
+      Age  Female  Male
+      0+      131   131
+      All     131   131
+
+      * partly estimated, ** mostly estimated
+
+      Whipple's index  Female                          Male
+      A                withheld for privacy, smoothed  withheld for privacy
+      B                50 few round ages               135 rough
+
+      """
+    expect run_command("--text --bands 0", input: camp) == CommandResult { stdout: expected }
   })
 }
 

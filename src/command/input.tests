@@ -4,6 +4,31 @@ import ../main { csv_of, refusal, south, tallies_of, with_tool }
 
 const zaatari = "مخيم الزعتري"
 
+test "a spreadsheet's exports of tallies and needs are read" with scenarios {
+  with_tool(() => {
+    input = "\u{feff}Count; Age ;Note;SEX;Site\r\n30;0–4;x;Female;\"Gate; B\"\r\n;;;;\r\n"
+      + "90;5+;;F;\"gate;  b\"\r\n28;0-4;;m;\"Gate; B\"\r\n85;5+;;MALE;\"Gate; B\"\r\n"
+    write_file("needs.tsv", "Per\tAmount\tNeed\tAge\tSex\n\t\t\t\t\n4\t1.\tCots, small\t0-4\tALL\n")
+    expected = """
+      Age  Female  Male
+      0–4      30    28
+      5+       90    85
+      All     120   113
+
+      * partly estimated, ** mostly estimated
+
+      Whipple's index  Female        Male
+      Gate; B          not measured  not measured
+
+      Need         Amount  Basis
+      Cots, small      15  counted
+
+      """
+    expect run_command("--text --bands 0 --needs needs.tsv", input)
+      == CommandResult { stdout: expected }
+  })
+}
+
 test "bad input is named, and exits with 1" with scenarios {
   with_tool(() => {
     expect run_command("west") == refusal(1, "west: no such file or folder")

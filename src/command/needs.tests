@@ -2,6 +2,8 @@
 import server/scenarios { CommandResult, read_file, run_command, write_file }
 import ../main { needs_header, refusal, tallies_of, with_tool }
 
+const chart_with_needs: Str = embed "chart-with-needs.svg"
+
 // Runs the tool with --text on these tallies and these rows of needs.
 fn plan(options: Str, camp: Str, needed: [Text]) -> CommandResult {
   write_file("camp.csv", camp)
@@ -214,6 +216,16 @@ test "the largest and smallest amounts are exact" with scenarios {
   })
 }
 
+test "a chart with a short and a long name of a need is drawn exactly so" with scenarios {
+  with_tool(() => {
+    long_name = "Water for drinking cooking and washing in liters a day"
+    write_file("needs.csv", "{needs_header}Cots & mats,all,0-9,1,4\n{long_name},all,0+,15,1\n")
+    camp = tallies_of("A: f,0-9,100 f,10+,400 m,0-9,50 m,10+,240")
+    expect run_command("--bands 0 --needs needs.csv", input: camp)
+      == CommandResult { stdout: chart_with_needs }
+  })
+}
+
 test "a withheld chart gives no needs" with scenarios {
   with_tool(() => {
     expect plan("", tallies_of("North: f,0+,50 m,0+,4"), ["Water,f,0+,15,1"])
@@ -230,6 +242,23 @@ test "a bad row of needs is named, and exits with 1" with scenarios {
     )
     expect plan("", camp, ["Teachers,all,3-5,1,20", "Teachers,all,6-11,1,40"])
       == refusal(1, "needs.csv: line 3: per has to be 20, as it is in this need's earlier rows")
+  })
+}
+
+test "a file of needs with a stray quote or a missing column is refused" with scenarios {
+  with_tool(() => {
+    write_file(
+      "needs.csv",
+      "need,sex,age,amount,per,note\nGrain,all,0-4,0.3,1,\"\nGrain,all,5+,0.45,1,\"\n",
+    )
+    expect run_command("--needs needs.csv", input: tallies_of("A: f,0+,50 m,0+,4")) == refusal(
+      1,
+      "needs.csv: line 2: a quoted cell spans lines and has three or more separators: a stray quote may be hiding rows",
+    )
+
+    write_file("needs.csv", "need,sex,age,amount\nGrain,all,0+,0.45\n")
+    expect run_command("--needs needs.csv", input: tallies_of("A: f,0+,50 m,0+,40"))
+      == refusal(1, "needs.csv: line 1: there's no column called per")
   })
 }
 

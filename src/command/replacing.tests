@@ -4,7 +4,8 @@ import server/scenarios {
   CommandResult, read_file, read_file_bytes, run_command, start_command, write_file,
 }
 import ../main {
-  large_camp_figures, needs_header, north, refusal, run_on_large_camp, south, with_tool,
+  csv_of, large_camp_figures, needs_header, north, refusal, run_on_large_camp, south, tallies_of,
+  with_tool,
 }
 
 // Files that a registrar may keep under the name of a result.
@@ -65,6 +66,17 @@ test "running it again replaces the earlier chart and figures" with scenarios {
   })
 }
 
+test "an earlier table and its figures are replaced" with scenarios {
+  with_tool(() => {
+    write_file("camp.txt", "Age   Female   Male\n0+     1,200  1,100\n")
+    write_file("camp.csv", csv_of(["0,,1200,1100,counted,counted"]))
+    camp = tallies_of("A: f,0+,50 m,0+,40")
+    expect run_command("--out camp.txt --text --csv --bands 0", input: camp) == CommandResult {}
+    expect read_file("camp.txt") == run_command("--text --bands 0", input: camp).stdout
+    expect read_file("camp.csv") == csv_of(["0,,50,40,counted,counted"])
+  })
+}
+
 test "--out doesn't replace tallies that are an input, under another name" with scenarios {
   with_tool(() => {
     expect run_command("north south -o ./south")
@@ -79,6 +91,17 @@ test "--out doesn't replace tallies that aren't named as an input" with scenario
     expect run_command("-o north", input: north).exit_code == 2
     expect run_command("-o south north").exit_code == 2
     expect read_file("north") == north and read_file("south") == south
+  })
+}
+
+test "tallies that start like a chart are kept, and that's reported before a bad row"
+    with scenarios {
+  with_tool(() => {
+    contents = "<svg,site,sex,age,count\n,B,f,0+,12\n"
+    write_file("camp.svg", contents)
+    expect run_command("--out camp.svg", input: tallies_of("A: x,0+,50"))
+      == refusal(2, "camp.svg, where --out would save, is a file of tallies, and would be lost")
+    expect read_file("camp.svg") == contents
   })
 }
 
