@@ -63,7 +63,7 @@ pub fn render(pyramid: Pyramid, title: Str) -> Text {
 }
 
 // True if `text` starts as a chart does.
-pub fn has_start(text: Str) -> Bool { text.starts_with("<svg") }
+pub fn is_earlier_result(text: Str) -> Bool { text.starts_with("<svg") }
 
 // The more of a figure is estimated, the wider its pale stripes are.
 fn pattern(side: Side, grade: Certainty) -> Html {

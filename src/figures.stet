@@ -5,7 +5,7 @@ import ./pyramid { Pyramid }
 const header = "first_age,last_age,female,male,female_basis,male_basis\n"
 
 // True if `text` starts as the figures do.
-pub fn has_header(text: Str) -> Bool { text.cut('\n').0 == header.trim() }
+pub fn is_earlier_result(text: Str) -> Bool { text.cut('\n').0 == header.trim() }
 
 pub fn render(pyramid: Pyramid) -> Text {
   // After the header, there's a line for each published band, in order, and nothing else.

@@ -88,15 +88,15 @@ fn check_replaceable(path: Path, place: Place) {
   if io.stat(path)?.kind != :file { return }
 
   text = io.read(path).utf8_lossy()
-  problem = if tallies.has_header(text) {
+  problem = if tallies.has_columns(text) {
     "is a file of tallies"
-  } else if needs.has_header(text) {
+  } else if needs.has_columns(text) {
     "is a file of needs"
-  } else if text.is_empty() or figures.has_header(text) or is_standard_stream(path) {
+  } else if text.is_empty() or figures.is_earlier_result(text) or is_standard_stream(path) {
     return
   } else if place is :beside_out {
     "isn't an earlier file of figures"
-  } else if chart.has_start(text) or report.has_header(text) {
+  } else if chart.is_earlier_result(text) or report.is_earlier_result(text) {
     return
   } else {
     "isn't an earlier chart, table or file of figures"

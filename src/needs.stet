@@ -142,7 +142,7 @@ pub data BadLine { line: Int, problem: Problem }
 const required_columns: List<Text> = ["need", "sex", "age", "amount", "per"]
 
 // True if `text` starts as a file of needs does, even if its rows would be refused.
-pub fn has_header(text: Str) -> Bool { sheet.has_header(text, required_columns) }
+pub fn has_columns(text: Str) -> Bool { sheet.has_columns(text, required_columns) }
 
 // Returns the needs in the order in which they first appear, as they're first spelled.
 pub fn read_csv(text: Str) -> List<Need> {

@@ -8,7 +8,7 @@ import ./pyramid { Pyramid }
 const headings: List<Text> = ["Age", "Female", "Male"]
 
 // True if `text` starts as a table does, however wide its columns are.
-pub fn has_header(text: Str) -> Bool {
+pub fn is_earlier_result(text: Str) -> Bool {
   first_line = text.cut('\n').0
   first_line.split(' ').filter(word => not word.is_empty()).join(" ") == headings.join(" ")
 }

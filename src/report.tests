@@ -34,7 +34,7 @@ test "any camp's table has its figures, each under its sex" (
     expected.push([quality.name, heaping.describe(quality.female), heaping.describe(quality.male)])
   }
 
-  expect has_header(render(built))
+  expect is_earlier_result(render(built))
   expect render(built).lines().filter(line => not line.is_empty()).map(line => cells(line))
     == expected
 }

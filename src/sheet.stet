@@ -8,7 +8,7 @@ pub data StrayQuote { line: Int }
 const separators: List<csv.Separator> = [',', ';', '\t', '|']
 
 // True if `text` starts with a header that has these columns, even if its rows would be refused.
-pub fn has_header(text: Str, required: [Text]) -> Bool {
+pub fn has_columns(text: Str, required: [Text]) -> Bool {
   _ = read_header(text, csv.guess_separator(text), required) catch _ { return false }
   true
 }

@@ -193,7 +193,7 @@ pub fn Intake.add_csv(edit self, text: Str) {
 }
 
 // True if `text` starts as a file of tallies does, even if its rows would be refused.
-pub fn has_header(text: Str) -> Bool { sheet.has_header(text, required_columns) }
+pub fn has_columns(text: Str) -> Bool { sheet.has_columns(text, required_columns) }
 
 // What one line of a file says. Sites whose names have the same `key` are one site.
 type Entry { name: Text, key: Text, sex: Sex, row: Row }
