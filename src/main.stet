@@ -1,6 +1,8 @@
 // pyramid [FILE...]
 //
 // Reads the intake sites' tallies, and prints or saves their population pyramid.
+part saving
+
 import cli
 import file_details
 import io
@@ -10,7 +12,7 @@ import ./chart
 import ./figures
 import ./needs { Need }
 import ./privacy { Threshold }
-import ./pyramid
+import ./pyramid { Pyramid }
 import ./report
 import ./tallies { Intake }
 
@@ -35,7 +37,7 @@ Options is cli.Cli {
 
 const five_year_bands = "0,5,10,15,20,25,30,35,40,45,50,55,60,65,70,75,80"
 
-type Failure = bad_input(Text) | bad_option(Text) | withheld
+type Failure = bad_input(Text) | bad_option(Text) | would_lose_file(Text) | withheld
 
 fn read_tallies(files: [cli.File]) -> Intake {
   // There's one reading for each file, and a bad file is never passed over.
@@ -78,71 +80,6 @@ fn bad_line(name: Str, line: Int, message: Str) -> Failure {
   :bad_input("{name}: line {line}: {message}")
 }
 
-type Place = at_out | beside_out
-
-// Fails unless saving at `path` would replace nothing, or only an earlier result. This goes by
-// what's in the file. Its name can't tell whether it's being piped in, or was meant as an input, as
-// in `-o *.csv`.
-fn check_replaceable(path: Path, place: Place) {
-  // Reading a pipe or a terminal would wait.
-  if io.stat(path)?.kind != :file { return }
-
-  text = io.read(path).utf8_lossy()
-  problem = if tallies.has_columns(text) {
-    "is a file of tallies"
-  } else if needs.has_columns(text) {
-    "is a file of needs"
-  } else if text.is_empty() or figures.is_earlier_result(text) or is_standard_stream(path) {
-    return
-  } else if place is :beside_out {
-    "isn't an earlier file of figures"
-  } else if chart.is_earlier_result(text) or report.is_earlier_result(text) {
-    return
-  } else {
-    "isn't an earlier chart, table or file of figures"
-  }
-
-  option = if place is :at_out { "--out" } else { "--csv" }
-  fail Failure.bad_option("{path}, where {option} would save, {problem}, and would be lost")
-}
-
-// True for a link such as /dev/stdout. Even if that leads to a file, as after `>> log`, saving
-// writes to the stream and replaces nothing.
-fn is_standard_stream(path: Path) -> Bool {
-  file_details.metadata(path, follow: false)?.kind == :link
-    and (io.is_same_file(path, "/dev/stdout") or io.is_same_file(path, "/dev/stderr"))
-}
-
-fn check_outputs(out: Path?, beside: Path?) {
-  if out is some(path) { check_replaceable(path, :at_out) }
-  if beside is some(path) { check_replaceable(path, :beside_out) }
-}
-
-// Where the CSV goes if it's saved as a second file, beside --out.
-fn csv_beside_out(options: Options) -> Path? {
-  out = (try options.out).setting()
-  if not options.csv or out.lower_ascii().ends_with(".csv") { return none }
-
-  path: Path = "{out}"
-
-  // A name such as .svg has no extension, as far as `with_extension` is concerned.
-  if path.name()?.bytes.find_last('.') == 0 { return "{out.parent_folder()}/.csv" }
-
-  "{out.with_extension("csv") else fail io.error(path, :invalid)}"
-}
-
-// The CSV is saved while the chart is open, so if either can't be opened, neither is replaced.
-fn save_both(out: Path, output: Str, csv_path: Path, csv_text: Str) {
-  io.save_or_print(out, add => {
-    io.save_or_print(csv_path, add_csv => add_csv(csv_text))
-
-    // If one name is a link to the other, the chart would silently take the CSV's place. A link to
-    // a new file only shows once that's saved.
-    if io.is_same_file(out, csv_path) { fail io.error(out, :exists) }
-    add(output)
-  })
-}
-
 fn run(options: Options) {
   // The chart is built from the sites that were read, with the threshold that was asked for.
   claim before pyramid.build(given, _, threshold, _) {
@@ -164,7 +101,7 @@ fn run(options: Options) {
   claim before io.save_or_print(target, _) {
     target is none
       or identical(target, options.out?.path())
-      or (options.csv and last csv_beside_out returned found and identical(found, target))
+      or (options.csv and last csv_beside returned found and identical(found, target))
   }
 
   // A file can arrive while the input is being read, so each is checked after that.
@@ -206,27 +143,13 @@ fn run(options: Options) {
 
   bands = ages.read_bands(options.bands else five_year_bands)
     else fail Failure.bad_option("--bands needs ages that rise from 0, such as 0,5,12,18,60")
-  out = options.out?.path()
-  beside = csv_beside_out(options)
-  check_outputs(out, beside)  // This is so that a mistake is reported without waiting for input.
+  (format, destination) = choose_output(options)
+  destination.check()  // This is so that a mistake is reported without waiting for input.
 
   wanted = read_needs(options.needs)
   sites = read_tallies(options.files).sites()
   built = pyramid.build(sites, bands, options.threshold, wanted) else fail Failure.withheld
-  output = if options.csv and beside is none {
-    figures.render(built)
-  } else if options.text {
-    report.render(built)
-  } else {
-    chart.render(built, options.title)
-  }
-
-  check_outputs(out, beside)
-  if out is some(path) and beside is some(csv_path) {
-    save_both(path, output, csv_path, figures.render(built))
-  } else {
-    io.save_or_print(out, add => add(output))
-  }
+  destination.write(format.render(built, options.title), built)
 }
 
 fn read_options() -> Options {
@@ -258,6 +181,7 @@ fn main() -> u8 {
       io.Error(reason) => report_error(1, reason.unquoted())
       Failure(:bad_input(message)) => report_error(1, message)
       Failure(:bad_option(message)) => report_error(2, message)
+      Failure(:would_lose_file(message)) => report_error(2, message)
       // This doesn't say which sex or how many, since that's the count which has to stay private.
       Failure(:withheld) => report_error(
         3,
