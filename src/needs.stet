@@ -1,7 +1,8 @@
 // What people of each sex and age need, and how that's read from CSV.
 import csv
 import ./ages { Age, Band }
-import ./sheet { Name, cell }
+import ./names { Name }
+import ./sheet { cell }
 import ./tallies { Sex }
 
 const max_amount = 100_000
@@ -174,7 +175,7 @@ pub fn read_csv(text: Str) -> List<Need> {
 }
 
 fn add_line(edit needs_by_key: Map<Text, Need>, columns: [Text], cells: [Text]) {
-  name = sheet.read_name(columns, cells, "need") else fail Problem.no_name
+  name = Name.read(cell(columns, cells, "need")) else fail Problem.no_name
   sex = read_sex_or_all(cell(columns, cells, "sex"))
   band = Band.read(cell(columns, cells, "age")) else fail Problem.bad_age
   amount = read_amount(cell(columns, cells, "amount")) else fail Problem.bad_amount

@@ -1,5 +1,4 @@
 import random
-import ./helpers
 import ./needs
 import ./tallies
 
@@ -107,86 +106,4 @@ test "stray quotes around a whole file are reported, though they hide its separa
   text = "\"site;sex;age;count\nA;f;0+;7\"\n".replace(";", each(",", ";", "\t", "|"))
   var intake = tallies.Intake.new()
   expect intake.add_csv(text) fails tallies.BadLine { line: 1, problem: :stray_quote }
-}
-
-// Each of these is one character in a name.
-const groups: List<Text> = [
-  "iıIİ",
-  "'\u{2018}\u{2019}",
-  "-\u{2010}\u{2011}\u{2012}\u{2013}\u{2014}",
-  "\u{64a}\u{6cc}",
-  "\u{643}\u{6a9}",
-  "αάὰᾶΑΆ",
-  "εέὲΕΈ",
-  "ηήὴῆΗΉ",
-  "ιίϊΐὶῖῒῗΙΊΪ",
-  "οόὸΟΌ",
-  "υύϋΰὺῦῢῧΥΎΫ",
-  "ωώὼῶΩΏ",
-  "ϒϓϔ",
-]
-
-test "two characters are one in a name just if they're in a group, or differ only in case" {
-  var expected_by_key = Map<Text, Text>(), key_by_expected = Map<Text, Text>()
-  others = List
-    .filled_by(0x2400, code => Char.of(u32(code)) else panic("it's below the surrogates"))
-    .filter(c => c is not '\u{1f00}'..='\u{1fff}')  // The next test has the rest of ancient Greek.
-    .filter(c => unicode.words("{c}").size == 1 and not unicode.is_default_ignorable(c))
-  for c in others + groups.join("").char_list() {
-    group = groups.first_where(
-      members => members.chars.any(m => unicode.name_key("{m}") == unicode.name_key("{c}"))
-    )
-    expected = if group is some(members) { members } else { unicode.name_key("x{c}x") }
-    key = key_of("x{c}x")
-    expect expected_by_key.get_or_insert(key, expected) == expected
-    expect key_by_expected.get_or_insert(expected, key) == key
-  }
-}
-
-test "a letter is the same in either case, and whether or not its accents are typed apart" {
-  for code in 0..0x2400 {
-    name = "x{Char.of(u32(code)) else panic("it's below the surrogates")}x"
-    turkish_capitals = unicode.upper(name.replace("i", "İ"))
-    for other in [unicode.upper(name), unicode.lower(name), unicode.nfd(name), turkish_capitals] {
-      expect key_of(other) == key_of(name)
-    }
-  }
-
-  expect key_of("Ἄργος") == key_of("Ἀργος") and key_of("Ἀργος") != key_of("Αργος")
-}
-
-// Swaps each character that's in a group for any of that group.
-fn respelled(edit rng: random.Rng, name: Str) -> Text {
-  var spelled = ""
-  for c in name.chars {
-    choices = (groups.first_where(members => members.contains("{c}")) else "{c}").char_list()
-    spelled.push_char(choices[rng.below(choices.size)])
-  }
-
-  if rng.below(2) == 0 { unicode.nfd(spelled) } else { spelled }
-}
-
-test "sites, sums and needs are matched in any spelling, and shown in their first" (seed: u32) {
-  var rng = random.new(seed)
-  names = [
-    "Kilis", "Kílis", "Kiliş", "Cox's-2", "Coxs-2", "Cox's 2", "Μόρια", "Ψαΐρα", "كيس", "Reo",
-    "Réo", "Йод", "Иод",
-  ]
-  for one in names {
-    for other in names {
-      (first, second) = (respelled(edit rng, one), respelled(edit rng, other))
-      shown: List<Text> = if one == other { [first] } else { [first, second] }
-
-      var intake = tallies.Intake.new()
-      intake.add_csv("site,sex,age,count\n{first},f,7,1\n{second},m,7,1\n")
-      expect intake.sites().map(site => site.name).sorted() == shown.sorted()
-      expect helpers.needs_in(["{first},f,7,1,1", "{second},m,7,1,1"]).map(need => need.name)
-        == shown
-    }
-  }
-
-  var intake = tallies.Intake.new()
-  expect intake.add_csv(
-    "site,sex,age,count\n{respelled(edit rng, "All sites")},f,7,1\n"
-  ) fails tallies.BadLine { line: 2, problem: :sum_as_site }
 }

@@ -3,7 +3,8 @@ part proofs/tallies
 
 import csv
 import ./ages { Band }
-import ./sheet { cell, without_direction_marks }
+import ./names { Name, without_direction_marks }
+import ./sheet { cell }
 
 // More people than are alive. Keeping the total within this keeps all later arithmetic in range.
 pub const max_people = 10_000_000_000
@@ -238,7 +239,7 @@ fn read_line(columns: [Text], cells: [Text]) -> Entry? {
 
   if sheet.is_empty_row(columns, cells, "site") { return none }
 
-  name = sheet.read_name(columns, cells, "site") else fail Problem.no_site
+  name = Name.read(cell(columns, cells, "site")) else fail Problem.no_site
   if sum_keys.has(name.key) { fail Problem.sum_as_site }
 
   sex = read_sex(cell(columns, cells, "sex")) else fail Problem.bad_sex

@@ -1,16 +1,15 @@
 import random
-import unicode
 import ./helpers { band, random_camp, row }
 
-const header = "site,sex,age,count\n"
+pub const header = "site,sex,age,count\n"
 
-fn sites_in(files: [Text]) -> List<Site> {
+pub fn sites_in(files: [Text]) -> List<Site> {
   var intake = Intake.new()
   for file in files { intake.add_csv(file) }
   intake.sites()
 }
 
-fn problem_in(rows: Str) -> BadLine? {
+pub fn problem_in(rows: Str) -> BadLine? {
   _ = sites_in([header + rows]) catch bad_line { return bad_line }
   none
 }
@@ -72,138 +71,6 @@ test "a column can't be given twice" {
 test "a row with only some of its cells filled in is refused, and not skipped" {
   expect problem_in(",,,7") == BadLine { line: 2, problem: :no_site }
   expect problem_in("A,,,") == BadLine { line: 2, problem: :bad_sex }
-}
-
-test "names that read differently are different sites" {
-  sites =
-    sites_in([header + "Gate 1,f,7,1\nGate1,f,7,1\nGate 10,f,7,1\nGâte 1,f,7,1\nGÂTE 1,m,7,1"])
-  expect sites.map(site => site.name) == ["Gate 1", "Gate 10", "Gate1", "Gâte 1"]
-}
-
-test "a row isn't counted twice because its site's name has a difference that can't be seen" {
-  twin = each("North  Road", "North\u{a0}Road", "North Road\u{200b}")
-  expect problem_in("North Road,f,7,1\n{twin},f,7,1")
-    == BadLine { line: 3, problem: :overlap(band("7"), band("7")) }
-}
-
-test "a name that can't be seen is no name" {
-  expect problem_in("\u{200b},f,7,1") == BadLine { line: 2, problem: :no_site }
-}
-
-// A name in any case, with any run of spaces between its words and invisible characters anywhere.
-fn random_spelling(edit rng: random.Rng, name: Str) -> Text {
-  spaces = [" ", "\u{a0}", "\u{2009}", "\u{202f}", "\u{3000}"]
-  invisible = ["\u{ad}", "\u{200b}", "\u{200c}", "\u{200d}", "\u{2060}", "\u{fe0f}", "\u{feff}"]
-  padding = " ".repeat(rng.below(2))
-  var spelled = ""
-  for c in "{padding}{name}{padding}".chars {
-    if rng.below(8) == 0 { spelled.add(invisible[rng.below(invisible.size)]) }
-    if c == ' ' {
-      for _ in 0..=rng.below(3) { spelled.add(spaces[rng.below(spaces.size)]) }
-    } else {
-      spelled.push_char(if rng.below(2) == 0 { unicode.upper_char(c) } else { c })
-    }
-  }
-
-  spelled
-}
-
-test "names are one site just when they read the same" (seed: u32) {
-  var rng = random.new(seed)
-  names = ["Gate 1", "Gate1", "Gate 1 0", "Gate 10", "Gâte 1", "باب الشمال"]
-  for one in names {
-    for other in names {
-      first = "{random_spelling(edit rng, one)},f,7,1\n"
-      second = "{random_spelling(edit rng, other)},m,7,1\n"
-      expect sites_in([header + first, header + second]).size == if one == other { 1 } else { 2 }
-    }
-  }
-}
-
-const sum_names: List<Text> = [
-  "Total", "Totals", "Subtotal", "Grand total", "Sum", "All", "All sites",
-]
-
-test "a row is refused under any spelling of a name for a sum, but not under a longer name" (
-  seed: u32,
-) {
-  var rng = random.new(seed)
-  for name in sum_names {
-    rest = "{["f", "m"][rng.below(2)]},0+,{rng.below(3)}"
-    refused = problem_in("North,f,0+,1\n{random_spelling(edit rng, name)},{rest}")
-    expect refused is some(bad)
-      and bad.line == 3
-      and bad.problem.message().contains("looks like a sum")
-
-    for longer in ["{name} Care", "North {name}", "{name}en"] {
-      expect problem_in("{random_spelling(edit rng, longer)},{rest}") is none
-    }
-  }
-}
-
-const direction_marks =
-  "\u{61c}\u{200e}\u{200f}\u{202a}\u{202b}\u{202c}\u{202d}\u{202e}\u{2066}\u{2067}\u{2068}\u{2069}"
-
-// A name with runs of direction marks anywhere in it.
-fn randomly_marked(edit rng: random.Rng, name: Str) -> Text {
-  marks = direction_marks.char_list()
-  var marked = name.char_list()
-  for _ in 0..=rng.below(4) {
-    marked.insert(rng.below(marked.size + 1), marks[rng.below(marks.size)])
-  }
-
-  marked.map(c => "{c}").join("")
-}
-
-type Reading = accepted(List<Site>) | refused(BadLine)
-
-// Reads a row that follows one from North. The site's column isn't the first.
-fn reading_of(name: Str, other_cells: Str) -> Reading {
-  file = "sex,age,count,site\nf,7,1,North\n{other_cells},\"{name}\""
-  :accepted(sites_in([file]) catch bad_line { return :refused(bad_line) })
-}
-
-test "direction marks in a site's name never change what's read or refused" (seed: u32) {
-  var rng = random.new(seed)
-  accepted: List<Text> = ["North", " باب  الشمال ", "درمانگاه\u{200c}ها", "Ga\u{302}te", "South\n"]
-  refused: List<Text> = [
-    "",
-    " ",
-    "\u{a0}",
-    "\u{200b}",
-    "A\nB",
-    "A\u{2028}B",
-    "A\u{1b}B",
-    "Grand total",
-  ]
-  for name in accepted + refused {
-    marked = randomly_marked(edit rng, name)
-    expect (reading_of(marked, "m,7,1") is :accepted(_)) == accepted.has(name)
-    for other_cells in ["m,7,1", "f,7,1", "x,7,1", ",,"] {
-      expect reading_of(marked, other_cells) == reading_of(name, other_cells)
-    }
-  }
-}
-
-test "only direction marks are dropped from a name" {
-  for code in 0..0x3000 {
-    c = Char.of(u32(code)) else panic("there are no surrogates this low")
-    if c == '"' { continue }
-
-    names = if reading_of("Y{c}Z", "m,7,1") is :accepted(sites) {
-      sites.map(s => s.name)
-    } else {
-      []
-    }
-
-    if direction_marks.contains("{c}") {
-      expect names == ["North", "YZ"]
-    } else if c.is_unsafe_to_print() {
-      expect names.is_empty()
-    } else {
-      expect names == ["North", "Y{c}Z"]
-    }
-  }
 }
 
 // One row's cells, spelled in any of the ways that are allowed.
