@@ -1,4 +1,4 @@
-// Short ways to write bands and rows in tests, and random camps.
+// Short ways to write bands and rows in tests, and random camps and layouts of files.
 import random
 import ./ages { Band, Bands }
 import ./needs { Need }
@@ -81,6 +81,21 @@ pub fn random_needs(seed: u32) -> List<Need> {
 
   needs_in(rows)
 }
+
+// How a spreadsheet might write a file: the order of its columns, and what ends a cell and a line.
+pub data Layout { order: List<Int>, separator: Text, line_end: Text }
+
+pub fn random_layout(edit rng: random.Rng, columns: Size) -> Layout {
+  var order = List.filled_by(columns, at => Int(at))
+  rng.shuffle(edit order)
+  Layout {
+    order,
+    separator: [",", ";", "\t", "|"][rng.below(4)],
+    line_end: ["\n", "\r\n"][rng.below(2)],
+  }
+}
+
+pub fn Layout.reordered(self, cells: [Text]) -> List<Text> { @order.map(at => cells[at]) }
 
 pub table Scheme | starts: Str {
   five_year      | "0,5,10,15,20,25,30,35,40,45,50,55,60,65,70,75,80"

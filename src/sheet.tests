@@ -1,11 +1,12 @@
 import random
+import ./helpers { Layout, random_layout }
 import ./needs
 import ./tallies
 
 type Kind = of_tallies | of_needs
 
 // A file's cells, header first, and how they're written.
-type Sheet { kind: Kind, lines: List<List<Text>>, separator: Text, line_end: Text }
+type Sheet { kind: Kind, lines: List<List<Text>>, layout: Layout }
 
 // A valid file, with two columns of notes somewhere among the others.
 fn random_sheet(edit rng: random.Rng, kind: Kind) -> Sheet {
@@ -16,14 +17,8 @@ fn random_sheet(edit rng: random.Rng, kind: Kind) -> Sheet {
     lines.push(["A", "f", "{age}", "7"] + per + ["", "Ali"])
   }
 
-  var order = List.filled_by(lines[0].size, at => at)
-  rng.shuffle(edit order)
-  Sheet {
-    kind,
-    lines: lines.map(cells => order.map(at => cells[at])),
-    separator: [",", ";", "\t", "|"][rng.below(4)],
-    line_end: ["\n", "\r\n"][rng.below(2)],
-  }
+  layout = random_layout(edit rng, lines[0].size)
+  Sheet { kind, lines: lines.map(cells => layout.reordered(cells)), layout }
 }
 
 type Outcome = rows(Int) | stray_quote(line: Int) | other_refusal
@@ -37,8 +32,9 @@ fn refusal(line: Int, message: Str) -> Outcome {
 }
 
 fn Sheet.read(self, blank_lines: Size = 0) -> Outcome {
+  Layout { separator, line_end, .. } = @layout
   text =
-    @line_end.repeat(blank_lines) + @lines.map(cells => cells.join(@separator) + @line_end).join("")
+    line_end.repeat(blank_lines) + @lines.map(cells => cells.join(separator) + line_end).join("")
   if @kind is :of_needs {
     found = needs.read_csv(text) catch e { return refusal(e.line, e.problem.message()) }
     return :rows(found.sum(need => need.rations.size))
@@ -92,7 +88,7 @@ test "a quoted note is refused just if it spans lines and has three separators" 
   for separators in 0..=4 {
     for line_break in ["", "\n", "\r\n", "\r"] {
       var parts: List<Text> = [line_break, "Ali", "\"\"", "Sara"]
-      parts.grow_by(separators, written.separator)
+      parts.grow_by(separators, written.layout.separator)
       rng.shuffle(edit parts)
       written.lines[at][column] = "\"{parts.join("")}\""
       is_suspect = separators >= 3 and not line_break.is_empty()

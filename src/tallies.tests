@@ -1,5 +1,5 @@
 import random
-import ./helpers { band, random_camp, row }
+import ./helpers { Layout, band, random_camp, random_layout, row }
 
 pub const header = "site,sex,age,count\n"
 
@@ -90,16 +90,14 @@ fn random_cells(edit rng: random.Rng, site: Site, sex: Sex, written: Row) -> Lis
 }
 
 fn random_file(edit rng: random.Rng, lines: [List<Text>]) -> Text {
-  separator = [",", ";", "\t", "|"][rng.below(4)]
-  line_end = ["\n", "\r\n"][rng.below(2)]
-  var order: List<Int> = [0, 1, 2, 3, 4]
-  rng.shuffle(edit order)
+  columns: List<Text> = ["Site", "sex", "AGE", " count", "note"]
+  layout = random_layout(edit rng, columns.size)
+  Layout { separator, line_end, .. } = layout
 
-  columns = ["Site", "sex", "AGE", " count", "note"]
-  var file = order.map(at => columns[at]).join(separator)
+  var file = layout.reordered(columns).join(separator)
   for cells in lines {
     if rng.below(20) == 0 { file.add(line_end + separator.repeat(4)) }
-    file.add(line_end + order.map(at => cells[at]).join(separator))
+    file.add(line_end + layout.reordered(cells).join(separator))
   }
 
   file + line_end.repeat(rng.below(3))
