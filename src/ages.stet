@@ -30,6 +30,9 @@ pub fn Band.read(text: Str) -> Band? {
   if first <= last { Band { first, last } } else { none }
 }
 
+// What to tell someone whose band can't be read.
+pub const bad_band_message = "the age has to look like 7, 5-9 or 60+, and be at most {max_age}"
+
 fn read_age(text: Str) -> Age? { Age.of(try text.trim().parse_digits(10)) }
 
 pub fn Band.label(self) -> Text {

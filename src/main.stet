@@ -14,6 +14,7 @@ import ./needs { Need }
 import ./privacy { Threshold }
 import ./pyramid { Pyramid }
 import ./report
+import ./sheet { BadLine }
 import ./tallies { Intake }
 
 // Makes a population pyramid from CSV files that have the columns site, sex, age and count. With no
@@ -57,17 +58,13 @@ fn read_tallies(files: [cli.File]) -> Intake {
 fn add_file(edit intake: Intake, name: Str, contents: [u8]) {
   claim if succeeds { Intake.add_csv returned _ }
 
-  intake.add_csv(text_of(name, contents)) catch tallies.BadLine(e) {
-    fail bad_line(name, e.line, e.problem.message())
-  }
+  intake.add_csv(text_of(name, contents)) catch BadLine(e) { fail bad_line(name, e) }
 }
 
 fn read_needs(given: cli.File?) -> List<Need> {
   file = given else return []
   contents = io.reader(file.path()).read_all()
-  needs.read_csv(text_of(file.text(), contents)) catch needs.BadLine(e) {
-    fail bad_line(file.text(), e.line, e.problem.message())
-  }
+  needs.read_csv(text_of(file.text(), contents)) catch BadLine(e) { fail bad_line(file.text(), e) }
 }
 
 fn text_of(name: Str, contents: [u8]) -> Str {
@@ -76,8 +73,8 @@ fn text_of(name: Str, contents: [u8]) -> Str {
   contents.utf8() else fail Failure.bad_input("{name}: this isn't UTF-8 text")
 }
 
-fn bad_line(name: Str, line: Int, message: Str) -> Failure {
-  :bad_input("{name}: line {line}: {message}")
+fn bad_line(name: Str, bad: BadLine) -> Failure {
+  :bad_input("{name}: line {bad.line}: {bad.problem.message()}")
 }
 
 fn run(options: Options) {

@@ -1,6 +1,7 @@
 import random
 import ./helpers { band, needs_in }
-import ./tallies { BadLine, Site, header, problem_in, sites_in }
+import ./sheet { BadLine }
+import ./tallies { Site, bad_row, header, problem_in, sites_in }
 
 test "names that read differently are different sites" {
   sites =
@@ -10,12 +11,11 @@ test "names that read differently are different sites" {
 
 test "a row isn't counted twice because its site's name has a difference that can't be seen" {
   twin = each("North  Road", "North\u{a0}Road", "North Road\u{200b}")
-  expect problem_in("North Road,f,7,1\n{twin},f,7,1")
-    == BadLine { line: 3, problem: :overlap(band("7"), band("7")) }
+  expect problem_in("North Road,f,7,1\n{twin},f,7,1") == bad_row(3, :overlap(band("7"), band("7")))
 }
 
 test "a name that can't be seen is no name" {
-  expect problem_in("\u{200b},f,7,1") == BadLine { line: 2, problem: :no_site }
+  expect problem_in("\u{200b},f,7,1") == bad_row(2, :no_site)
 }
 
 // A name in any case, with any run of spaces between its words and invisible characters anywhere.
@@ -143,8 +143,7 @@ test "sites, sums and needs are matched in any spelling, and shown in their firs
     }
   }
 
-  expect problem_in("{respelled(edit rng, "All sites")},f,7,1\n")
-    == BadLine { line: 2, problem: :sum_as_site }
+  expect problem_in("{respelled(edit rng, "All sites")},f,7,1\n") == bad_row(2, :sum_as_site)
 }
 
 const direction_marks =

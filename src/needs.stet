@@ -1,5 +1,4 @@
 // What people of each sex and age need, and how that's read from CSV.
-import csv
 import ./ages { Age, Band }
 import ./names { Name }
 import ./sheet { cell }
@@ -109,10 +108,8 @@ pub fn cuts(needs: [Need]) -> List<Age> {
   found.keys()
 }
 
+// What can be wrong with the rows of needs.
 pub type Problem =
-  | bad_csv(csv.ErrorKind)
-  | stray_quote
-  | missing_column(Text)
   | no_rows
   | no_name
   | bad_sex
@@ -124,21 +121,16 @@ pub type Problem =
 
 pub fn Problem.message(self) -> Text {
   match self {
-    :bad_csv(kind) => tallies.Problem.bad_csv(kind).message()
-    :stray_quote => tallies.Problem.stray_quote.message()
-    :missing_column(name) => tallies.Problem.missing_column(name).message()
     :no_rows => "there are no needs after the header"
     :no_name => "the need has to have a name, on one line"
     :bad_sex => "the sex has to be female, male, f, m or all"
-    :bad_age => tallies.Problem.bad_age.message()
+    :bad_age => ages.bad_band_message
     :bad_amount => "the amount has to be from 0 to {max_amount.with_commas()}, in digits, with at most three after a point"
     :bad_per => "per has to be a whole number from 1 to {max_per.with_commas()}"
     :other_per(earlier) => "per has to be {earlier}, as it is in this need's earlier rows"
     :overlap(band, earlier) => "age {band.label()} overlaps age {earlier.label()}, which this need already has for the same sex"
   }
 }
-
-pub data BadLine { line: Int, problem: Problem }
 
 const required_columns: List<Text> = ["need", "sex", "age", "amount", "per"]
 
@@ -148,33 +140,23 @@ pub fn has_columns(text: Str) -> Bool { sheet.has_columns(text, required_columns
 // Returns the needs in the order in which they first appear, as they're first spelled.
 pub fn read_csv(text: Str) -> List<Need> {
   var needs_by_key = Map<Text, Need>()
-  {
-    separator = csv.guess_separator(text)
-    var reader = sheet.read_header(
-      text, separator, required_columns,
-    ) catch sheet.MissingColumn(missing) {
-      fail BadLine { line: 1, problem: :missing_column(missing.name) }
-    }
-
-    while sheet.next_row(edit reader, separator) {
-      if sheet.is_empty_row(reader.names, reader.row, "need") { continue }
-      add_line(edit needs_by_key, reader.names, reader.row) catch problem {
-        fail BadLine { line: reader.line, problem }
-      }
-    }
-  } catch e {
-    fail match e {
-      csv.ParseError(bad) => BadLine { line: bad.line, problem: :bad_csv(bad.kind) }
-      sheet.StrayQuote(stray) => BadLine { line: stray.line, problem: :stray_quote }
-      BadLine(bad) => bad
+  var reader = sheet.read_header(text, required_columns)
+  while reader.next_row() {
+    add_line(edit needs_by_key, reader.columns(), reader.cells()) catch e {
+      fail reader.bad_row(e.message())
     }
   }
 
-  if needs_by_key.is_empty() { fail BadLine { line: 1, problem: :no_rows } }
+  if needs_by_key.is_empty() {
+    fail sheet.BadLine { line: 1, problem: :bad_row(Problem.no_rows.message()) }
+  }
+
   needs_by_key.values()
 }
 
 fn add_line(edit needs_by_key: Map<Text, Need>, columns: [Text], cells: [Text]) {
+  if sheet.is_empty_row(columns, cells, "need") { return }
+
   name = Name.read(cell(columns, cells, "need")) else fail Problem.no_name
   sex = read_sex_or_all(cell(columns, cells, "sex"))
   band = Band.read(cell(columns, cells, "age")) else fail Problem.bad_age

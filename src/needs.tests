@@ -1,10 +1,15 @@
 import ./helpers { band }
+import ./sheet { BadLine }
 
 const header = "need,sex,age,amount,per\n"
 
 fn problem_in(rows: Str) -> BadLine? {
   _ = read_csv(header + rows) catch bad_line { return bad_line }
   none
+}
+
+fn bad_row(line: Int, problem: Problem) -> BadLine {
+  BadLine { line, problem: :bad_row(problem.message()) }
 }
 
 fn ration(sex: Sex?, ages: Str, amount: Amount) -> Ration {
@@ -35,13 +40,13 @@ test "a need's name loses its direction marks, and can be a name for a sum" {
 
 test "a need has a name that can be seen, on one line" {
   name = each("", " ", "\u{200b}", "\u{200f}", "A\nB", "A\u{1b}B")
-  expect problem_in("\"{name}\",all,0+,1,1") == BadLine { line: 2, problem: :no_name }
+  expect problem_in("\"{name}\",all,0+,1,1") == bad_row(2, :no_name)
 }
 
 test "a bad row of needs is refused with its line" {
-  expect problem_in("A,f,1,1,1\n\nA,both,2,1,1") == BadLine { line: 4, problem: :bad_sex }
-  expect problem_in("A,,,,") == BadLine { line: 2, problem: :bad_sex }
-  expect problem_in("A,f,{each("", "all", "131")},1,1") == BadLine { line: 2, problem: :bad_age }
+  expect problem_in("A,f,1,1,1\n\nA,both,2,1,1") == bad_row(4, :bad_sex)
+  expect problem_in("A,,,,") == bad_row(2, :bad_sex)
+  expect problem_in("A,f,{each("", "all", "131")},1,1") == bad_row(2, :bad_age)
   expect problem_in("A,f,2,0,3,1") == BadLine { line: 2, problem: :bad_csv(:wrong_cell_count) }
 }
 
@@ -77,24 +82,23 @@ test "anything else isn't an amount" {
     "100001",
     "99999999999999999999999",
   )
-  expect problem_in("A,f,2,\"{amount}\",1") == BadLine { line: 2, problem: :bad_amount }
+  expect problem_in("A,f,2,\"{amount}\",1") == bad_row(2, :bad_amount)
 }
 
 test "per is a whole number from 1 to a million" {
   expect problem_in("A,f,2,1,1\nB,f,2,1,1000000") is none
   per = each("", "0", "-1", "+1", "1.0", "1000001", "99999999999999999999999")
-  expect problem_in("A,f,2,1,{per}") == BadLine { line: 2, problem: :bad_per }
+  expect problem_in("A,f,2,1,{per}") == bad_row(2, :bad_per)
 }
 
 test "per is the same in all of a need's rows, whatever their sex" {
-  expect problem_in("A,f,3-5,1,20\nB,f,3-5,1,40\na,m,6-11,1,40")
-    == BadLine { line: 4, problem: :other_per(20) }
+  expect problem_in("A,f,3-5,1,20\nB,f,3-5,1,40\na,m,6-11,1,40") == bad_row(4, :other_per(20))
 }
 
 test "one need's rows can't overlap for either sex" {
   (one, other) = (each("f", "m", "all"), each("f", "m", "all"))
   is_same_sex = one == other or one == "all" or other == "all"
-  overlap = BadLine { line: 4, problem: :overlap(band("11-17"), band("6-11")) }
+  overlap = bad_row(4, :overlap(band("11-17"), band("6-11")))
   expect problem_in("A,{one},6-11,0,1\nB,all,0+,1,1\na,{other},11-17,1,1")
     == if is_same_sex { overlap } else { none }
   expect problem_in("A,{one},6-11,1,1\nA,{other},12-17,1,1") is none
@@ -107,7 +111,7 @@ test "a file of needs has every column, and at least one row" {
   }
 
   expect read_csv("") fails BadLine { line: 1, problem: :missing_column("need") }
-  expect problem_in(each("", "\n\n", ",,,,\n")) == BadLine { line: 1, problem: :no_rows }
+  expect problem_in(each("", "\n\n", ",,,,\n")) == bad_row(1, :no_rows)
 }
 
 test "each row makes a cut at its first age, and after its last unless that's 130" {

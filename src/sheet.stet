@@ -3,72 +3,105 @@ import csv
 import unicode
 import ./names { without_direction_marks }
 
-pub data MissingColumn { name: Text }
-pub data StrayQuote { line: Int }
+// What can be wrong with a line of any file. What makes a row bad depends on the kind of file, so
+// the module that reads that kind gives the message.
+pub type Problem =
+  | bad_csv(csv.ErrorKind)
+  | stray_quote
+  | missing_column(Text)
+  | bad_row(message: Text)
+
+pub fn Problem.message(self) -> Text {
+  match self {
+    :bad_csv(kind) => "{kind.message()}"
+    :stray_quote =>
+      "a quoted cell spans lines and has three or more separators: a stray quote may be hiding rows"
+    :missing_column(name) => "there's no column called {name}"
+    :bad_row(message) => message
+  }
+}
+
+pub data BadLine { line: Int, problem: Problem }
+
+fn bad_csv(e: csv.ParseError) -> BadLine { BadLine { line: e.line, problem: :bad_csv(e.kind) } }
 
 const separators: List<csv.Separator> = [',', ';', '\t', '|']
 
+// Reads the rows after a file's header. It keeps the separator, which `rows` only shows to proofs.
+pub type Reader { rows: csv.Reader, pub readonly separator: csv.Separator }
+  claim @rows.separator_byte() == @separator and not @rows.is_exact()
+
+// The cells of each row that's still to be read.
+pub spec fn Reader.unread(self) -> [[[u8]]] { csv.table_of(@rows.remaining(), @separator) }
+
 // True if `text` starts with a header that has these columns, even if its rows would be refused.
 pub fn has_columns(text: Str, required: [Text]) -> Bool {
-  _ = read_header(text, csv.guess_separator(text), required) catch _ { return false }
+  _ = read_header(text, required) catch _ { return false }
   true
 }
 
-// Returns a reader for the lines after the header.
-pub fn read_header(text: Str, separator: csv.Separator, required: [Text]) -> csv.Reader {
+pub fn read_header(text: Str, required: [Text]) -> Reader {
   from text
   require not required.is_empty()
 
   claim if succeeds {
-    spec table = csv.table_of(csv.without_bom(text, true), separator)
-    result.separator_byte() == separator
-      and not result.is_exact()
+    spec table = csv.table_of(csv.without_bom(text, true), result.separator)
+    result.separator == csv.guess_separator(text)
       and table.size > 0
-      and csv.table_of(result.remaining(), separator) == table[1..]
+      and result.unread() == table[1..]
   }
+
+  separator = csv.guess_separator(text)
 
   // A stray quote can be in the header too. If that leaves just one cell, it has hidden which
   // separator the file has.
-  var from_top = csv.reader(text, separator)
-  if next_row(edit from_top, separator) and from_top.row.size == 1 {
-    for other in separators { refuse_stray_quote(from_top, other) }
+  var from_top = Reader { rows: csv.reader(text, separator), separator }
+  if from_top.next_row() and from_top.cells().size == 1 {
+    for other in separators { refuse_stray_quote(from_top.rows, other) }
   }
 
-  var reader = csv.named_reader(text, separator)
-  reader.rename_columns(name => name.trim().lower_ascii())
+  var rows = csv.named_reader(text, separator) catch e { fail bad_csv(e) }
+  rows.rename_columns(name => name.trim().lower_ascii()) catch e { fail bad_csv(e) }
   for name in required {
-    if not reader.names.has(name) { fail MissingColumn { name } }
+    if not rows.names.has(name) { fail BadLine { line: 1, problem: :missing_column(name) } }
   }
 
-  prove reader.names.has(required[0])
-  reader
+  prove rows.names.has(required[0])
+  Reader { rows, separator }
 }
 
-// Like `reader.next`, but refuses a row in which a stray quote may be hiding others.
-pub fn next_row(edit reader: csv.Reader, separator: csv.Separator) -> Bool {
-  claim if succeeds and result { hides_no_row(reader.row, separator) }
-  claim reader.names == (old reader).names
-    and reader.separator_byte() == (old reader).separator_byte()
-    and reader.is_exact() == (old reader).is_exact()
+// Returns false if no rows are left, and refuses one in which a stray quote may be hiding others.
+pub fn Reader.next_row(edit self) -> Bool {
+  claim if succeeds and result { hides_no_row(@cells(), @separator) }
+  claim @columns() == (old self).columns() and @separator == old @separator
 
   // No row is skipped.
-  claim if succeeds and not reader.is_exact() {
-    spec table = csv.table_of((old reader).remaining(), reader.separator_byte())
+  claim if succeeds {
+    spec table = (old self).unread()
     result == (table.size > 0)
       and if result {
-        csv.has_same_cells([reader.row], table[..1])
-          and csv.table_of(reader.remaining(), reader.separator_byte()) == table[1..]
+        csv.has_same_cells([@rows.row], table[..1]) and @unread() == table[1..]
       }
   }
 
-  has_row = reader.next() catch e {
+  has_row = @rows.next() catch e {
     // Stray quotes in different columns also leave the row with too many cells, or too few.
-    if e.kind is :wrong_cell_count { refuse_stray_quote(reader, separator) }
-    fail e
+    if e.kind is :wrong_cell_count { refuse_stray_quote(@rows, @separator) }
+    fail bad_csv(e)
   }
 
-  if has_row { refuse_stray_quote(reader, separator) }
+  if has_row { refuse_stray_quote(@rows, @separator) }
   has_row
+}
+
+pub fn Reader.columns(self) -> [Text] { @rows.names }
+
+// The cells of the row that was just read.
+pub fn Reader.cells(self) -> [Text] { @rows.row }
+
+// The failure that refuses that row.
+pub fn Reader.bad_row(self, message: Str) -> BadLine {
+  BadLine { line: @rows.line, problem: :bad_row(message) }
 }
 
 // True if no cell both spans lines and has as many separators as the narrowest row.
@@ -85,7 +118,7 @@ fn refuse_stray_quote(reader: csv.Reader, separator: csv.Separator) {
   for text in reader.row {
     spans_lines = text.has('\n') or text.has('\r')
     if spans_lines and text.bytes.count(byte => byte == separator) >= 3 {
-      fail StrayQuote { line: reader.line }
+      fail BadLine { line: reader.line, problem: :stray_quote }
     }
   }
 }

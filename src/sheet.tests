@@ -23,9 +23,9 @@ fn random_sheet(edit rng: random.Rng, kind: Kind) -> Sheet {
 
 type Outcome = rows(Int) | stray_quote(line: Int) | other_refusal
 
-fn refusal(line: Int, message: Str) -> Outcome {
-  if message.contains("stray quote may be hiding rows") {
-    :stray_quote(line)
+fn refusal(bad: BadLine) -> Outcome {
+  if bad.problem.message().contains("stray quote may be hiding rows") {
+    :stray_quote(bad.line)
   } else {
     :other_refusal
   }
@@ -36,12 +36,12 @@ fn Sheet.read(self, blank_lines: Size = 0) -> Outcome {
   text =
     line_end.repeat(blank_lines) + @lines.map(cells => cells.join(separator) + line_end).join("")
   if @kind is :of_needs {
-    found = needs.read_csv(text) catch e { return refusal(e.line, e.problem.message()) }
+    found = needs.read_csv(text) catch e { return refusal(e) }
     return :rows(found.sum(need => need.rations.size))
   }
 
   var intake = tallies.Intake.new()
-  intake.add_csv(text) catch e { return refusal(e.line, e.problem.message()) }
+  intake.add_csv(text) catch e { return refusal(e) }
   :rows(intake.sites().sum(site => site.rows(:female).size))
 }
 
@@ -101,5 +101,5 @@ test "a quoted note is refused just if it spans lines and has three separators" 
 test "stray quotes around a whole file are reported, though they hide its separator" {
   text = "\"site;sex;age;count\nA;f;0+;7\"\n".replace(";", each(",", ";", "\t", "|"))
   var intake = tallies.Intake.new()
-  expect intake.add_csv(text) fails tallies.BadLine { line: 1, problem: :stray_quote }
+  expect intake.add_csv(text) fails BadLine { line: 1, problem: :stray_quote }
 }

@@ -62,10 +62,8 @@ pub fn Site.rows(self, sex: Sex) -> [Row] {
   }
 }
 
+// What can be wrong with a row of tallies.
 pub type Problem =
-  | bad_csv(csv.ErrorKind)
-  | stray_quote
-  | missing_column(Text)
   | no_site
   | sum_as_site
   | bad_sex
@@ -76,22 +74,16 @@ pub type Problem =
 
 pub fn Problem.message(self) -> Text {
   match self {
-    :bad_csv(kind) => "{kind.message()}"
-    :stray_quote =>
-      "a quoted cell spans lines and has three or more separators: a stray quote may be hiding rows"
-    :missing_column(name) => "there's no column called {name}"
     :no_site => "the site needs a name, on one line"
     :sum_as_site => "the site's name looks like a sum: remove those rows or rename the site"
     :bad_sex => "the sex has to be female, male, f or m"
-    :bad_age => "the age has to look like 7, 5-9 or 60+, and be at most {ages.max_age}"
+    :bad_age => ages.bad_band_message
     :bad_count => "the count has to be a whole number from 0 to {max_people.with_commas()}"
     :too_many_people => "the counts add up to more than {max_people.with_commas()}"
     :overlap(band, earlier) =>
       "age {band.label()} overlaps age {earlier.label()}, which this site already has for this sex"
   }
 }
-
-pub data BadLine { line: Int, problem: Problem }
 
 const required_columns: List<Text> = ["site", "sex", "age", "count"]
 
@@ -144,53 +136,35 @@ pub fn Intake.add_csv(edit self, text: Str) {
     }
   }
 
-  {
-    separator = csv.guess_separator(text)
-    var reader = sheet.read_header(
-      text, separator, required_columns,
-    ) catch sheet.MissingColumn(missing) {
-      fail BadLine { line: 1, problem: :missing_column(missing.name) }
+  var reader = sheet.read_header(text, required_columns)
+  spec header = Header { columns: reader.columns() }
+  spec separator = reader.separator
+  spec table = reader.unread()
+  spec var lines = List<Line>()
+  while reader.next_row() {
+    invariant reader.columns() == header.columns and reader.separator == separator
+    invariant lines.size <= table.size and reader.unread() == table[lines.size..]
+    invariant csv.has_same_cells(lines.map(line => line.cells), table[..lines.size])
+    invariant every line in lines { is_read_from(header, line) }
+    invariant every line in lines { sheet.hides_no_row(line.cells, separator) }
+    invariant has_added(old self, self, lines)
+
+    spec before = self
+    entry = read_line(reader.columns(), reader.cells()) catch e { fail reader.bad_row(e.message()) }
+    if entry is some(found) {
+      @add(found) catch e { fail reader.bad_row(e.message()) }
     }
 
-    spec header = Header { columns: reader.names }
-    spec table = csv.table_of(reader.remaining(), separator)
-    spec var lines = List<Line>()
-    while sheet.next_row(edit reader, separator) {
-      invariant reader.names == header.columns
-      invariant reader.separator_byte() == separator and not reader.is_exact()
-      invariant lines.size <= table.size
-        and csv.table_of(reader.remaining(), separator) == table[lines.size..]
-      invariant csv.has_same_cells(lines.map(line => line.cells), table[..lines.size])
-      invariant every line in lines { is_read_from(header, line) }
-      invariant every line in lines { sheet.hides_no_row(line.cells, separator) }
-      invariant has_added(old self, self, lines)
-
-      spec before = self
-      entry = read_line(reader.names, reader.row) catch problem {
-        fail BadLine { line: reader.line, problem }
-      }
-
-      if entry is some(found) {
-        @add(found) catch problem { fail BadLine { line: reader.line, problem } }
-      }
-
-      spec line = Line { cells: reader.row, entry }
-      prove is_read_from(header, line)
-      prove has_added(before, self, [line])
-      proof additions_join(old self, before, self, lines, line)
-      spec lines = lines + [line]
-    }
-
-    spec file = File { header, lines }
-    prove is_reading_of(text, file)
-    prove has_added(old self, self, file.lines)
-  } catch e {
-    fail match e {
-      csv.ParseError(bad) => BadLine { line: bad.line, problem: :bad_csv(bad.kind) }
-      sheet.StrayQuote(stray) => BadLine { line: stray.line, problem: :stray_quote }
-      BadLine(bad) => bad
-    }
+    spec line = Line { cells: reader.cells(), entry }
+    prove is_read_from(header, line)
+    prove has_added(before, self, [line])
+    proof additions_join(old self, before, self, lines, line)
+    spec lines = lines + [line]
   }
+
+  spec file = File { header, lines }
+  prove is_reading_of(text, file)
+  prove has_added(old self, self, file.lines)
 }
 
 // True if `text` starts as a file of tallies does, even if its rows would be refused.

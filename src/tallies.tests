@@ -1,5 +1,6 @@
 import random
 import ./helpers { Layout, band, random_camp, random_layout, row }
+import ./sheet { BadLine }
 
 pub const header = "site,sex,age,count\n"
 
@@ -9,9 +10,15 @@ pub fn sites_in(files: [Text]) -> List<Site> {
   intake.sites()
 }
 
-pub fn problem_in(rows: Str) -> BadLine? {
-  _ = sites_in([header + rows]) catch bad_line { return bad_line }
+fn problem_in_files(files: [Text]) -> BadLine? {
+  _ = sites_in(files) catch bad_line { return bad_line }
   none
+}
+
+pub fn problem_in(rows: Str) -> BadLine? { problem_in_files([header + rows]) }
+
+pub fn bad_row(line: Int, problem: Problem) -> BadLine {
+  BadLine { line, problem: :bad_row(problem.message()) }
 }
 
 test "rows are gathered by site and sex, across files" {
@@ -28,21 +35,21 @@ test "a spreadsheet's export is read" {
 }
 
 test "a bad row is refused with its line" {
-  expect problem_in("A,f,1,1\n ,f,2,1") == BadLine { line: 3, problem: :no_site }
-  expect problem_in("\"A\nB\",f,2,1") == BadLine { line: 2, problem: :no_site }
-  expect problem_in("A,x,2,1") == BadLine { line: 2, problem: :bad_sex }
-  expect problem_in("A,f,999,1") == BadLine { line: 2, problem: :bad_age }
+  expect problem_in("A,f,1,1\n ,f,2,1") == bad_row(3, :no_site)
+  expect problem_in("\"A\nB\",f,2,1") == bad_row(2, :no_site)
+  expect problem_in("A,x,2,1") == bad_row(2, :bad_sex)
+  expect problem_in("A,f,999,1") == bad_row(2, :bad_age)
   expect problem_in("A,f,2") == BadLine { line: 2, problem: :bad_csv(:wrong_cell_count) }
 }
 
 test "a count is a whole number of people" {
   count = each("", "-1", "2.5", "1 000", "10000000001", "99999999999999999999999")
-  expect problem_in("A,f,2,{count}") == BadLine { line: 2, problem: :bad_count }
+  expect problem_in("A,f,2,{count}") == bad_row(2, :bad_count)
 }
 
 test "the counts can't add up to more people than are alive" {
   expect problem_in("A,f,2,10000000000\nB,m,2,0") is none
-  expect problem_in("A,f,2,10000000000\nB,m,2,1") == BadLine { line: 3, problem: :too_many_people }
+  expect problem_in("A,f,2,10000000000\nB,m,2,1") == bad_row(3, :too_many_people)
 }
 
 test "every column is needed" {
@@ -52,12 +59,12 @@ test "every column is needed" {
 
 test "a site can't count an age twice for one sex" {
   expect problem_in("A,f,0-5,1\nA,m,5-10,1\nB,f,5-10,1\na,f,5-10,1")
-    == BadLine { line: 5, problem: :overlap(band("5-10"), band("0-5")) }
+    == bad_row(5, :overlap(band("5-10"), band("0-5")))
 }
 
 test "a file that's given twice isn't counted twice" {
   file = header + "A,f,7,1\n"
-  expect sites_in([file, file]) fails BadLine { line: 2, problem: :overlap(_, _) }
+  expect problem_in_files([file, file]) == bad_row(2, :overlap(band("7"), band("7")))
 }
 
 test "a column can't be given twice" {
@@ -69,8 +76,8 @@ test "a column can't be given twice" {
 }
 
 test "a row with only some of its cells filled in is refused, and not skipped" {
-  expect problem_in(",,,7") == BadLine { line: 2, problem: :no_site }
-  expect problem_in("A,,,") == BadLine { line: 2, problem: :bad_sex }
+  expect problem_in(",,,7") == bad_row(2, :no_site)
+  expect problem_in("A,,,") == bad_row(2, :bad_sex)
 }
 
 // One row's cells, spelled in any of the ways that are allowed.
