@@ -17,14 +17,20 @@ const line_height = 20
 const min_year_height = 7
 const min_bar_height = 16
 const max_digit_width = 9
+const column_gap = 20
+
+// The table of needs has names at the margin, then amounts that end here, and then bases.
+const need_amount_end = 630
+const need_basis_x = 660
 
 const ink = "#22303c"
 const soft_ink = "#5b6975"
 const rule_color = "#dfe4e8"
 
-// How one sex is drawn. `direction` is the way that its bars grow.
+// How one sex is drawn. `direction` is the way that its bars grow, and `heaping_x` is where its
+// column starts in the table of heaping.
 table Side | sex: Sex | heading: Str | direction: Int | anchor: Str | color: Str | tint: Str
-    | outline: Str | table_x: Int {
+    | outline: Str | heaping_x: Int {
   left  | :male   | "Male"   | -1 | "end"   | "#1f6f8b" | "#dcedf3" | "#0f4356" | 400
   right | :female | "Female" | 1  | "start" | "#c8602b" | "#fbe8db" | "#843911" | 660
 }
@@ -79,11 +85,20 @@ fn pattern(side: Side, grade: Certainty) -> Html {
     """
 }
 
-type Style { size: Int = 13, color: Str = ink, anchor: Str = "start", weight: Str = "normal" }
+// An attribute that's none is left out of the SVG.
+type Style {
+  size: Int = 13,
+  color: Str = ink,
+  anchor: Str = "start",
+  weight: Str? = "normal",
+  clip_path: Literal? = none,
+  length: Int? = none,  // The text is squeezed or stretched to this many pixels.
+}
 
 fn Page.add_text(edit self, x: Int, y: Int, text: Str, style: Style) {
+  adjustment: Str? = if style.length is none { none } else { "spacingAndGlyphs" }
   @shapes.push("""
-    <text x="{x}" y="{y}" font-size="{style.size}" font-weight="{style.weight}" text-anchor="{style.anchor}" fill="{style.color}">{text}</text>
+    <text x="{x}" y="{y}" font-size="{style.size}" font-weight="{style.weight}" text-anchor="{style.anchor}" fill="{style.color}" clip-path="{style.clip_path}" textLength="{style.length}" lengthAdjust="{adjustment}">{text}</text>
 
     """)
 }
@@ -112,9 +127,20 @@ fn Page.add_rule(edit self, x1: Int, y1: Int, x2: Int, y2: Int) {
     """)
 }
 
+// The reader's font isn't known, so a letter's width is a guess, in tenths of the font's size. A
+// roomy letter is a little wider than average, which allows for some capitals and digits.
+table Letter | tenths: Int {
+  average    | 5
+  roomy      | 6
+  widest     | 10
+}
+
+// The width in pixels of `count` such letters.
+fn Letter.width_of(self, count: Int, size: Int) -> Int { @tenths * size * count / 10 }
+
 // The largest font size, up to `size`, at which `text` is likely to fit in `width` pixels.
 fn fitted_size(text: Str, size: Int, width: Int) -> Int {
-  (width * 5 / (3 * max(unicode.display_width(text), 1))).clamp(1, size)
+  (10 * width / (Letter.roomy.tenths * max(unicode.display_width(text), 1))).clamp(1, size)
 }
 
 fn Page.add_heading(edit self, pyramid: Pyramid, title: Str) {
@@ -193,26 +219,24 @@ fn Page.add_note(edit self, note: Str) {
 }
 
 fn Page.add_needs_table(edit self, requirements: [Requirement]) {
-  basis_x = Side.right.table_x
-  amount_end = basis_x - 30
   longest =
     requirements.map(shown => shown.amount().char_count()).max() else panic("there's a need")
-  name_width = amount_end - max_digit_width * longest - 20 - margin
+  name_width = need_amount_end - max_digit_width * longest - column_gap - margin
 
   @add_section("Need")
-  @add_text(amount_end, @y, "Amount", Style { anchor: "end", weight: "bold" })
-  @add_text(basis_x, @y, "Basis", Style { weight: "bold" })
+  @add_text(need_amount_end, @y, "Amount", Style { anchor: "end", weight: "bold" })
+  @add_text(need_basis_x, @y, "Basis", Style { weight: "bold" })
 
   // A few characters are many times as wide as a letter, and only this keeps those in their column.
   @shapes.push("""
-    <clipPath id="need-names"><rect width="{margin + name_width + 10}" height="100%"/></clipPath>
+    <clipPath id="need-names"><rect width="{margin + name_width + column_gap / 2}" height="100%"/></clipPath>
 
     """)
   for shown in requirements {
     @y += line_height
-    @add_need_name(shown.name, name_width)
-    @add_text(amount_end, @y, shown.amount(), Style { anchor: "end" })
-    @add_text(basis_x, @y, shown.basis.name, Style {})
+    @add_text(margin, @y, shown.name, need_name_style(shown.name, name_width))
+    @add_text(need_amount_end, @y, shown.amount(), Style { anchor: "end" })
+    @add_text(need_basis_x, @y, shown.basis.name, Style {})
   }
 
   if planning.range_note(requirements) is some(note) {
@@ -222,23 +246,16 @@ fn Page.add_needs_table(edit self, requirements: [Requirement]) {
 }
 
 // A fitted size is only a guess, so a name that wide letters could make too long is given a length.
-fn Page.add_need_name(edit self, name: Str, width: Int) {
+fn need_name_style(name: Str, width: Int) -> Style {
   size = fitted_size(name, 13, width)
-  widest = size * unicode.display_width(name)
-  length = min(widest / 2, width)  // An average letter is half as wide as the widest.
-  @shapes.push(
-    if widest <= width {
-      """
-        <text x="{margin}" y="{@y}" font-size="{size}" text-anchor="start" fill="{ink}" clip-path="url(#need-names)">{name}</text>
-
-        """
-    } else {
-      """
-        <text x="{margin}" y="{@y}" font-size="{size}" text-anchor="start" fill="{ink}" clip-path="url(#need-names)" textLength="{length}" lengthAdjust="spacingAndGlyphs">{name}</text>
-
-        """
-    }
-  )
+  letters = unicode.display_width(name)
+  surely_fits = Letter.widest.width_of(letters, size) <= width
+  Style {
+    size,
+    weight: none,
+    clip_path: "url(#need-names)",
+    length: if surely_fits { none } else { min(Letter.average.width_of(letters, size), width) },
+  }
 }
 
 fn Page.add_notes(edit self, pyramid: Pyramid) {
@@ -256,17 +273,17 @@ fn Page.add_notes(edit self, pyramid: Pyramid) {
 }
 
 fn Page.add_heaping_table(edit self, pyramid: Pyramid) {
-  name_width = Side.left.table_x - margin - 20
+  name_width = Side.left.heaping_x - column_gap - margin
   @add_section("Ages guessed to round numbers")
   for side in Side.all {
-    @add_text(side.table_x, @y, side.heading, Style { color: side.color, weight: "bold" })
+    @add_text(side.heaping_x, @y, side.heading, Style { color: side.color, weight: "bold" })
   }
 
   for site in pyramid.sites {
     @y += line_height
     @add_text(margin, @y, site.name, Style { size: fitted_size(site.name, 13, name_width) })
     for side in Side.all {
-      @add_text(side.table_x, @y, heaping.describe(site.heaping(side.sex)), Style {})
+      @add_text(side.heaping_x, @y, heaping.describe(site.heaping(side.sex)), Style {})
     }
   }
 
