@@ -1,5 +1,7 @@
 // The horizontal scale. A bar's length is its people per year of age, and its height is its years,
 // so its area is its people.
+part proofs/scale
+
 import ./ages { Age }
 import ./privacy { Cohort, Threshold }
 import ./tallies { Sex }
@@ -84,27 +86,6 @@ pub proof fn merging_never_inflates(
   } by {
     denser_is_longer(scale, one, other, sex)
   }
-}
-
-proof fn denser_is_longer(scale: Scale, one: Cohort, other: Cohort, sex: Sex) {
-  require one.people(sex) * other.years <= other.people(sex) * one.years
-  claim scale.bar_length(one, sex) <= scale.bar_length(other, sex)
-
-  spec axis = scale.step * scale.ticks
-  spec stretch = 1000 * full_length
-  quotients_keep_order(
-    one.people(sex) * stretch,
-    one.years * axis,
-    other.people(sex) * stretch,
-    other.years * axis,
-  )
-}
-
-proof fn quotients_keep_order(a: Int, b: Int, c: Int, d: Int) {
-  require a >= 0, b > 0, c >= 0, d > 0, a * d <= c * b
-  claim a / b <= c / d
-
-  prove a / b * b * d <= a * d
 }
 
 // How far along the axis a tick is, in hundredths of a pixel.
