@@ -46,38 +46,32 @@ pub fn redistribute(rows: [Row], bands: Bands) -> List<Int> {
   }
 
   split = heaping.split_guesses(rows)
-  var counts = List.filled(bands.size, 0)
-  for at, row in split.believed {
-    invariant counts.size == bands.size and every count in counts { count >= 0 }
-    invariant counts.sum() == split.believed[..at].sum(done => done.people)
-    invariant is_placing(counts, bands, split.believed[..at])
-
-    shares = spread(row, curve.year_weights(row, split.believed), bands)
-    spec before = counts
-    add_counts(edit counts, shares)
-    proof place_next(before, shares, counts, bands, split.believed[..at], row)
-    prove split.believed[..at + 1] == split.believed[..at] + [row]
-  }
-
-  for at, row in split.guessed {
-    invariant counts.size == bands.size and every count in counts { count >= 0 }
-    invariant counts.sum()
-      == split.believed.sum(done => done.people) + split.guessed[..at].sum(done => done.people)
-    invariant is_placing(counts, bands, split.believed + split.guessed[..at])
-
-    shares = spread(row, curve.even_weights(row.ages), bands)
-    spec before = counts
-    add_counts(edit counts, shares)
-    proof place_next(before, shares, counts, bands, split.believed + split.guessed[..at], row)
-    prove split.believed + split.guessed[..at + 1] == split.believed + split.guessed[..at] + [row]
-  }
-
-  prove is_placing(counts, bands, split.believed + split.guessed)
   prove every span: Band { is_settled_at(span, rows) == split.is_settled_at(span) }
   proof nobody_else_reaches(split.believed)
   proof nobody_else_reaches(split.guessed)
   proof everyone_is_recorded(split.believed)
   proof everyone_is_recorded(split.guessed)
+
+  pieces = split.believed + split.guessed
+  var counts = List.filled(bands.size, 0)
+  for at, row in pieces {
+    invariant is_placing(counts, bands, pieces[..at])
+
+    is_guessed = at >= split.believed.size
+    weights = if is_guessed {
+      curve.even_weights(row.ages)
+    } else {
+      curve.year_weights(row, split.believed)
+    }
+
+    shares = spread(row, weights, bands)
+    spec before = counts
+    add_counts(edit counts, shares)
+    proof place_next(before, shares, counts, bands, pieces[..at], row)
+    prove pieces[..at + 1] == pieces[..at] + [row]
+  }
+
+  prove is_placing(counts, bands, pieces)
   counts
 }
 

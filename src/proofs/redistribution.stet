@@ -1,12 +1,16 @@
 // Why adding up the rows' shares keeps everyone within their own row's ages.
 part of redistribution
 
+// True if `counts` has just the people of `rows`, each in a band that their row allows.
 spec fn is_placing(counts: [Int], bands: [Band], rows: [Row]) -> Bool {
-  every span: Band {
-    if is_run_of(span, bands) {
-      recorded_in(span, rows) <= placed_in(span, counts, bands) <= reaching_into(span, rows)
+  counts.size == bands.size
+    and (every count in counts { count >= 0 })
+    and counts.sum() == rows.sum(row => row.people)
+    and every span: Band {
+      if is_run_of(span, bands) {
+        recorded_in(span, rows) <= placed_in(span, counts, bands) <= reaching_into(span, rows)
+      }
     }
-  }
 }
 
 proof fn place_next(
