@@ -43,7 +43,7 @@ type Length = Decimal(2)
 fn pixels(hundredths: Int) -> Text { Length.units(hundredths).text().without_trailing_zeros() }
 
 // The drawing so far, which reaches down to `y`.
-type Page { shapes: List<Html> = [], y: Int = 0 }
+type Page { shapes: Html = "", y: Int = 0 }
 
 pub fn render(pyramid: Pyramid, title: Str) -> Text {
   var page = Page {}
@@ -97,7 +97,7 @@ type Style {
 
 fn Page.add_text(edit self, x: Int, y: Int, text: Str, style: Style) {
   adjustment: Str? = if style.length is none { none } else { "spacingAndGlyphs" }
-  @shapes.push("""
+  @shapes.add("""
     <text x="{x}" y="{y}" font-size="{style.size}" font-weight="{style.weight}" text-anchor="{style.anchor}" fill="{style.color}" clip-path="{style.clip_path}" textLength="{style.length}" lengthAdjust="{adjustment}">{text}</text>
 
     """)
@@ -114,14 +114,14 @@ fn Page.add_bar(
   height: Int,
 ) {
   left = min(100 * start, 100 * start + side.direction * length)
-  @shapes.push("""
+  @shapes.add("""
     <rect x="{pixels(left)}" y="{top}" width="{pixels(length)}" height="{height}" fill="url(#{side.name}-{grade.name})" stroke="{side.outline}" stroke-width="0.75"/>
 
     """)
 }
 
 fn Page.add_rule(edit self, x1: Int, y1: Int, x2: Int, y2: Int) {
-  @shapes.push("""
+  @shapes.add("""
     <line x1="{x1}" y1="{y1}" x2="{x2}" y2="{y2}" stroke="{rule_color}"/>
 
     """)
@@ -228,7 +228,7 @@ fn Page.add_needs_table(edit self, requirements: [Requirement]) {
   @add_text(need_basis_x, @y, "Basis", Style { weight: "bold" })
 
   // A few characters are many times as wide as a letter, and only this keeps those in their column.
-  @shapes.push("""
+  @shapes.add("""
     <clipPath id="need-names"><rect width="{margin + name_width + column_gap / 2}" height="100%"/></clipPath>
 
     """)
