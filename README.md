@@ -1,47 +1,57 @@
 # Population pyramid
 
-Turns anonymous age tallies from several intake sites into one SVG population pyramid. It puts
-mismatched age bands into common ones, smooths ages that were guessed to round numbers, marks the
-figures that are estimates, and merges bands that are too small to publish. From the published
-figures, it can also work out needs such as school places and food.
+This command is for registrars at a refugee camp, who need to know the ages of its people to plan schools
+and food supplies. It turns anonymous tallies from several intake sites into one population pyramid,
+which is a chart with a bar for each sex in each band of ages.
 
-## Running it
+The sites may use different bands, and many ages are guesses that end in 0 or 5. So the program puts
+everyone in common bands, smooths the guessed ages, marks the figures that are estimates, and merges bands
+that are too small to publish. It can also work out needs, such as classrooms and grain.
 
-Build it with `stet build`, which writes tmp/main. The tallies in examples/ are made up.
+## An example
 
-    tmp/main examples/*.csv --title "Example camp" --out pyramid.svg
-    tmp/main examples/*.csv --bands 0,5,12,18,60 --threshold 10 --text
+The tallies in examples/ are from three made-up sites. From this folder, build the program, and print
+their figures as a table:
 
-Each file, or standard input if there's none, is UTF-8 CSV with these columns:
+    stet build
+    tmp/main examples/*.csv --bands 0,5,12,18,60 --text
 
-    site,sex,age,count
-    River Gate,female,7,41
-    North Road,m,5-11,212
-    North Road,f,60+,34
+The second command prints:
 
-A sum over sites would count its people twice, so a row is refused if its site's whole name is Total,
-Totals, Subtotal, Grand total, Sum, All or All sites. Case, extra spaces and invisible characters don't
-matter. A sum under any other name, such as "Sub-total" or one in Arabic, is still added in.
+    Age    Female    Male
+    0–4      *522    *525
+    5–11     *706    *646
+    12–17    *475    *411
+    18–59  *1,443  *1,065
+    60+      *101    *106
+    All     3,247   2,753
 
-The invisible direction marks that Arabic, Persian and Urdu spreadsheets put in a cell are dropped
-from a site's name.
+    * partly estimated, ** mostly estimated
 
-When names of sites, sums or needs are matched, case doesn't count, and nor do accents and diaereses on
-Greek letters. Each of these groups is one character:
+    Whipple's index  Female                    Male
+    Clinic           not measured              not measured
+    North Road       not measured              not measured
+    River Gate       284 very rough, smoothed  282 very rough, smoothed
 
-- i, ı, I and İ;
-- the apostrophes U+0027, U+2018 and U+2019;
-- the hyphens and dashes U+002D and U+2010 to U+2014;
-- yeh, U+064A and U+06CC;
-- kaf, U+0643 and U+06A9.
+Whipple's index measures heaping, which is how far ages pile up on round numbers. It's 100 if they don't,
+and 500 if every age is round. Only River Gate recorded adults in single years, so only its ages could
+be measured.
 
-A name is shown as it was first spelled. **Other spellings still make two sites,** as `Réo` and `Reo` do,
-so rows that are repeated under them are counted twice. Look through the sites that the result lists.
+Without `--text`, the same figures are drawn as an SVG chart. This saves one that a browser can open:
 
-Two stray quotes, such as ditto marks, would make one cell of the rows between them. So a quoted cell is
-refused if it spans lines and holds three or more of the file's separators, in any column of tallies or
-needs, header included. The message gives the line where its row starts. A harmless long note can be
-refused too: put it on one line, or take out its separators.
+    tmp/main examples/*.csv --bands 0,5,12,18,60 --title "Example camp" --out pyramid.svg
+
+## Publish only one chart
+
+No published count is below a privacy threshold, which is 5 unless you choose another. But the threshold
+only protects one chart. **Comparing two charts of the same people can reveal a smaller count, so publish
+only one.** Charts made with different `--bands` or `--needs` are two such charts.
+
+Even one chart can give hints. Estimates are worked out from the true counts, so where one or two sites
+make up the chart, a reader who knows their bands may be able to work back to a small count, or to a
+site's youngest or oldest age. NOTES.md has an example.
+
+## Options
 
 | Option | Meaning |
 |-|-|
@@ -58,28 +68,47 @@ An option that's given twice is refused, in either spelling, even with the same 
 It exits with 1 for a bad row, a file that can't be read or written, or a file of needs with no rows.
 It exits with 2 for a bad option or a file that it won't replace, and 3 if the chart is withheld.
 
-### What saving replaces
+## Writing the tallies
 
-An existing file is replaced only if it's empty, or begins as an earlier result does:
+The program reads each file that you name, or standard input if you name none. Each is UTF-8 CSV with
+these columns:
 
-- at `--out`, a chart (starting `<svg`), a table (a first line of just Age, Female and Male, with spaces
-  between them), or figures (exactly their header line);
-- at the name of the CSV beside it, figures only.
+    site,sex,age,count
+    River Gate,female,7,41
+    North Road,m,5-11,212
+    North Road,f,60+,34
 
-Otherwise it exits with 2, names the file, and leaves both names untouched. That goes for a file that
-arrives while the input is being read, too. Devices and pipes are just written to.
+A sex is female, male, f or m. An age is a single year, a band that includes both its ends, or an open band
+such as 60+. Three kinds of mistake would miscount people, so they're refused:
 
-Only the beginning counts, so notes that you added below an earlier result are lost with it, and so is
-another program's picture that starts with `<svg`. A file that arrives during the saving itself can be lost.
+- **A site's rows for one sex can't overlap or repeat,** even across files. That catches "0-5, 5-10", a
+  total over all ages, and a file that's given twice. A site with two separate lists needs two names.
+- **A sum over sites would count its people twice.** So a row is refused if its site's whole name is Total,
+  Totals, Subtotal, Grand total, Sum, All or All sites. A sum under any other name, such as "Sub-total" or
+  one in Arabic, is still added in.
+- **Two stray quotes, such as ditto marks, would make one cell of the rows between them.** So a quoted cell
+  is refused if it spans lines and holds three or more of the file's separators, in any column of tallies
+  or needs, header included. The message gives the line where its row starts. A harmless long note can be
+  refused too: put it on one line, or take out its separators.
+
+Spell each site in one way. Case and a few other differences [don't count](#when-two-names-are-the-same),
+but **other spellings make two sites,** as `Réo` and `Reo` do, and rows that are repeated under them are
+counted twice. Look through the sites that the result lists.
 
 ## Figures for a spreadsheet
 
 `--csv` prints the chart's figures as CSV, in place of the chart or the `--text` table:
 
+    tmp/main examples/*.csv --bands 0,5,12,18,60 --csv
+
+That prints:
+
     first_age,last_age,female,male,female_basis,male_basis
-    0,4,1200,1180,counted,counted
-    5,59,4310,3975,counted,partly estimated
-    60,,210,190,counted,mostly estimated
+    0,4,522,525,partly estimated,partly estimated
+    5,11,706,646,partly estimated,partly estimated
+    12,17,475,411,partly estimated,partly estimated
+    18,59,1443,1065,partly estimated,partly estimated
+    60,,101,106,partly estimated,partly estimated
 
 There's a line for each published band, youngest first. The open band's last age is empty, and a
 one-year band gives its age twice. A basis is "partly estimated" for `*`, "mostly estimated" for `**`,
@@ -96,6 +125,20 @@ With `--out`, one run saves both, and prints nothing. This saves camp.svg and ca
   and it exits with 2. So don't name the chart after a spreadsheet in the same folder.
 - If either file can't be written, it exits with 1 and names that file.
 - The figures aren't tallies, so save them where `*.csv` won't pick them up as an input next time.
+
+## What saving replaces
+
+An existing file is replaced only if it's empty, or begins as an earlier result does:
+
+- at `--out`, a chart (starting `<svg`), a table (a first line of just Age, Female and Male, with spaces
+  between them), or figures (exactly their header line);
+- at the name of the CSV beside it, figures only.
+
+Otherwise it exits with 2, names the file, and leaves both names untouched. That goes for a file that
+arrives while the input is being read, too. Devices and pipes are just written to.
+
+Only the beginning counts, so notes that you added below an earlier result are lost with it, and so is
+another program's picture that starts with `<svg`. A file that arrives during the saving itself can be lost.
 
 ## Working out needs
 
@@ -162,10 +205,19 @@ one with needs and one without. Put all the needs in one file, and publish only 
 4. **Bars** show people by area. A figure that depends on steps 1 or 2 is striped and starred: `*`
    if at most half of it is estimated, and `**` if more is.
 
-The threshold protects one chart. Comparing two charts of the same people, such as ones with
-different `--bands` or `--needs`, can reveal a smaller count, so publish only one. Estimates are worked out from
-the true counts, so where one or two sites make up the chart, a reader who knows their bands may be
-able to work back to a small count, or to a site's youngest or oldest age. NOTES.md has an example.
+## When two names are the same
+
+When names of sites, sums or needs are matched, case, extra spaces and invisible characters don't count,
+and nor do accents and diaereses on Greek letters. Each of these groups is one character:
+
+- i, ı, I and İ;
+- the apostrophes U+0027, U+2018 and U+2019;
+- the hyphens and dashes U+002D and U+2010 to U+2014;
+- yeh, U+064A and U+06CC;
+- kaf, U+0643 and U+06A9.
+
+A name is shown as it was first spelled, but without the invisible direction marks that Arabic, Persian
+and Urdu spreadsheets put in a cell.
 
 ## What's proved, and what's tested
 
