@@ -205,6 +205,31 @@ one with needs and one without. Put all the needs in one file, and publish only 
 4. **Bars** show people by area. A figure that depends on steps 1 or 2 is striped and starred: `*`
    if at most half of it is estimated, and `**` if more is.
 
+## What it can get wrong
+
+Some mistakes in the tallies aren't noticed, and their figures can still be shown as counted:
+
+- **A file that's cut short can pass.** If it ends inside its last count, 1180 may be read as 11. If it ends
+  between rows, even just after the header, the missing people are left out.
+- **A comma can cut a count short.** If the last column is for notes, `A,f,0+,12,400` is 12 women.
+- **An age of 99 is believed,** though it's a common code for "unknown". Such people are counted as old.
+
+Some tallies get poor estimates or a misleading bar:
+
+- **Many tiny sites all round the same way.** Twenty sites that each have 2 women aged 60+ give 20 aged
+  60–64, but the same 40 women at one site give 12.
+- **Heaping isn't seen if it's spread over sites that are too small to measure.** Their guessed ages aren't
+  smoothed or marked.
+- **Ages that were guessed to tens leave a zigzag,** since nobody is moved more than two years. With 100
+  people at each of 0, 10, … 80, the five-year bands from age 5 go 40, 60, 40, 60.
+- **A row of `80-89` thins out to nobody, even below an older row.** With 800 aged `80-89` and 600 aged
+  `90-99`, the five-year bands have 600, 200, 450 and 150.
+- **A site for children can seem to have adults.** If nobody is over 17, the last band is 15+, and it's drawn
+  as a thin bar up to age 90.
+
+A valid file can also be refused, because its separator is guessed. A short file with semicolons, whose
+notes span lines and have commas, gets "there's no column called site". Put each note on one line.
+
 ## When two names are the same
 
 When names of sites, sums or needs are matched, case, extra spaces and invisible characters don't count,
