@@ -31,69 +31,74 @@ There are none.
 
 ## Other rules
 
-- Figures are exact, with no rounding or noise, even though an estimate can hint at a small count.
-  With a threshold of 10, 1,000 girls aged 0-9, and 5, 6, 7, 8 or 9 aged 10, the figure for 0-4 is 638,
-  636, 634, 632 or 630, though age 10 is in a merged band. An index can hint too: with 32 women in all,
-  167 is 10 of 30, which leaves two outside the sample. And whether a round age is measured or smoothed
-  can hint at a site's youngest or oldest age. README.md has to warn of such hints.
-- Zero is below the threshold, so an empty band is merged away. A population of only one sex never
-  gets a chart, and a site where every measured age is round has its index withheld.
-- A row of unknown age, or of another or unknown sex, is refused.
-- Two charts of the same tallies are allowed, though subtracting one from the other can reveal a
-  small count. README.md has to warn of that.
-- A site's rows for one sex can't overlap or repeat, even across files. That catches "0-5, 5-10", a
-  total over all ages, and a file that's given twice. A site with two separate lists needs two names.
-- Site names that differ only in case, in invisible characters, or in the kind or number of spaces
-  around their words are one site. Sites are shown as first spelled, and listed in the order of their
-  names as they're matched.
-- The Greek accents are the acute, the grave and the circumflex. A breathing, as in Ἀ, still counts.
-- The direction marks are U+061C, U+200E, U+200F, U+202A to U+202E, and U+2066 to U+2069. They're
-  dropped from a site's name before it's trimmed, checked, matched or published. So a name of only
-  marks is refused as an empty one is, and a row with nothing else in any cell is skipped as an empty
-  row is. In a sex, an age, a count or the names of the four columns, they're refused.
-- A name for a sum is matched as two site names are, and is refused even in a row of nobody.
-- An age that's in none of a site's rows has nobody, and writing it out with a count of 0 changes no
-  figure. Both ends of a band such as 5-9 are included.
-- Ages run to 130, so that a code such as 999 is refused, and all counts together to 10 billion.
+### Reading tallies and needs
+
 - Columns can be in any order and case, and others are ignored, but no two can have the same name.
-  The separator can be a comma, a semicolon, a tab or a bar. It's guessed, and a file is refused if
-  the guess is wrong, as when a semicolon file's header has more commas than semicolons.
+  The separator can be a comma, a semicolon, a tab or a bar. A semicolon file whose header has more
+  commas than semicolons is refused.
 - A quoted cell spans lines if it has an LF or a CR, even one by itself.
+- A row of unknown age, or of another or unknown sex, is refused. Ages run to 130, so that a code such as
+  999 is refused too, and all counts together run to 10 billion.
+- An age that's in none of a site's rows has nobody.
+- A name for a sum is refused as a site even in a row of nobody, but a need can have one.
+- An amount can leave out the digits on one side of its point, as in .5 or 5., but can't have a sign, a
+  comma or an exponent. So 1.500 is one and a half, and 0,3 is refused.
+- A bad file of needs is refused even if the chart would be withheld.
+
+### Names
+
+- Every kind of space is the same in a name. The Greek accents that don't count are the acute, the grave
+  and the circumflex. A breathing, as in Ἀ, does count.
+- The direction marks are U+061C, U+200E, U+200F, U+202A to U+202E, and U+2066 to U+2069. A name of only
+  marks is refused as an empty one is, and a row with nothing else in any cell is skipped as an empty
+  row is. In a sex, an age, a number or the name of a required column, they're refused.
+- Sites are listed in the order of their names as they're matched, and needs in the order in which they
+  first appear.
+
+### Estimates
+
 - Heaping is measured only on 30 people or more, and only in the five-year windows around 25, 30, …
-  60 that are within the site's ages and that no broad row reaches into. "Chance" means within two
-  standard deviations.
+  60. Smoothing applies to every round age from 5 up. Both leave out a window that a broad row reaches into.
+- "Chance" means within two standard deviations.
 - An index is graded on the United Nations' scale, except that 95 or less reads "few round ages".
-- Smoothing applies to every round age from 5 up, unless a broad row is within two years of it, or
-  those years reach outside the site's ages. One person is enough to widen a site's ages.
 - An open band that starts after 80 thins out over ten years. A closed row that's at least ten years
   wide and reaches 89, such as 60-99, thins out as an open one does.
 - The chart's open band is drawn up to where it thins out, whatever the oldest person's age.
   That follows from the last common band, so a need's cut above 80 raises it, as `--bands` would.
-- Merging goes from the youngest band up, and a remainder that's too small joins the band before it.
-  With needs, the whole stretches between cuts are merged that way first, and then the common bands
-  inside each resulting stretch, never across its ends.
-- Each row of needs makes a cut at its first age, and at the age after its last unless it reaches 130.
-  That holds for both sexes, whatever the row's sex, and even if its amount is 0.
-- A band's low and high rates are the least and the most that any of its ages gets, up to 130 in the
-  open band. A need's two sums are exact, and each is rounded up once, at the end.
-- A need is "estimated" if, for some sex, two neighboring published bands differ in their low or high
-  rate, and a broad row or a guessed age with people of that sex reaches across the line between them.
-- A file of needs has its columns, separator, empty rows and names read as a tally's are, but a need
-  can have a name for a sum. Needs are listed in the order in which they first appear, as first spelled.
-- An amount can leave out the digits on one side of its point, as in .5 or 5., but can't have a sign, a
-  comma or an exponent. So 1.500 is one and a half, and 0,3 is refused.
-- A bad file of needs is refused even if the chart would be withheld.
+
+### Privacy
+
+- Figures are exact, with no rounding or noise, even though an estimate can hint at a small count.
+  With a threshold of 10, 1,000 girls aged 0-9, and 5, 6, 7, 8 or 9 aged 10, the figure for 0-4 is 638,
+  636, 634, 632 or 630, though age 10 is in a merged band. An index can hint too: with 32 women in all,
+  167 is 10 of 30, which leaves two outside the sample. And whether a round age is measured or smoothed
+  can hint at a site's youngest or oldest age. README.md has to warn of such hints, and of publishing
+  two charts.
+- Zero is below the threshold, so an empty band is merged away. A population of only one sex never
+  gets a chart, and a site where every measured age is round has its index withheld.
+- Merging goes from the youngest band or stretch up, and a remainder that's too small joins the one
+  before it.
 - No site's own counts are published, and nor is the number of estimated people in a figure. Site
   names, and whether a site was smoothed, are published whatever the threshold.
-- A withheld chart or a refused input leaves an existing `--out` file as it was. A file that may not be
-  replaced is reported first, with 2. An existing one has to be readable.
+
+### Needs
+
+- A row of needs cuts the bands for both sexes, whatever the row's sex, and even if its amount is 0.
+- A band's low and high rates are the least and the most that any of its ages gets, up to 130 in the
+  open band. So a need for ages 0-99 isn't one for everyone.
+- For the basis, each sex is judged by its own rows and rates. Two bands' rates differ if either their
+  low or their high ones do.
+
+### Saving
+
+- A file that may not be replaced is reported before a bad input or a withheld chart is. An existing file
+  has to be readable, and a refused input leaves it as it was.
 - A file with the header of tallies or of needs is kept even if its first column's name starts with `<svg`.
   So is a table or a file of figures that another program has given CR LF line ends or a byte-order mark.
 - A link to the file that standard output or error goes to, such as /dev/stdout after `>> log`, is a
   stream. It's written to whatever that file holds, except for tallies or needs.
 - A point that starts a file's name counts as its last point, so the CSV beside `.svg` is `.csv`.
-- If the chart or the CSV can't be opened for writing, neither is replaced. Each is saved whole, but a
-  crash or a failing disk can leave the new CSV beside the earlier chart. Two runs at once can also
+- If the chart or the CSV can't be opened for writing, neither is replaced. But two runs at once can
   leave a pair that doesn't match.
 - If one of the two names is a symbolic link to the other, and that's missing, empty or figures, only the
   CSV is saved, and it exits with 1.
