@@ -253,7 +253,8 @@ Each proof covers every input on which the program doesn't panic. Three gaps app
   each named file is read, and that a valid one is accepted.
 - **The SVG and the `--text` table are only tested.** The proofs are about the figures and lengths that
   they're made from.
-- **No proof says what a reader can work out** from the published figures. See the warning just above.
+- **No proof says what a reader can work out** from the published figures. See
+  [Publish only one chart](#publish-only-one-chart).
 
 | Proved | Where the proof stops |
 |-|-|
